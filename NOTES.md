@@ -1,0 +1,19 @@
+# Notes
+
+## Open questions
+SPEC.md is a short brief, so each of these was decided here. The owner should confirm them.
+
+1. **What format does the aircraft load?** None is given. The list is written as a table for review. The launch, each point, each setting change, each drop and the landing take one entry. A fallback belongs to its point, and takes none.
+2. **How does the aircraft divert?** It's taken to fly straight to the fallback, at the leg's speed and with the leg's load. The tool knows nothing of hills or airspace, so someone has to check that the way is clear.
+3. **What if a parcel doesn't release?** Every drop is taken to work. The legs after the last parcel's drop are costed as empty.
+4. **Which coordinates?** Whole metres east and north on one map grid, such as a UTM zone, and whole metres above sea level. The wind's direction is measured from that grid's north.
+5. **Which settings does the aircraft have?** Airspeed and lights. It's taken to launch with the defaults in its file, so the list doesn't repeat those.
+6. **Is one wind enough?** The day's wind is taken to be the same everywhere and at every height, with no gusts.
+
+## Rules that must always hold
+1. Shortening the list never changes the path that the aircraft flies, or where it drops and lands.
+2. Shortening the list never changes the settings in force on any leg, at a drop or at the landing.
+3. From anywhere on any leg, the aircraft can reach that leg's fallback and land with the required reserve.
+4. The list never promises more energy than the table allows.
+5. A list is never longer than the aircraft accepts.
+6. A mission that breaks one of these is refused, and no part of its list is written.
