@@ -1,0 +1,69 @@
+// The entries of the aircraft's list, and what the aircraft does when it follows them.
+
+// These ranges hold any UTM coordinate and any height that a drone can fly at, in metres.
+pub const max_coordinate = 10_000_000
+pub const max_altitude = 20_000
+pub const max_airspeed = 200  // m/s
+
+pub type Coordinate = Int where -max_coordinate <= it <= max_coordinate
+pub type Altitude = Int where -max_altitude <= it <= max_altitude
+pub type Airspeed = Int where 1 <= it <= max_airspeed
+
+pub data Position { east: Coordinate, north: Coordinate, altitude: Altitude }
+pub data Place { name: Text, position: Position }
+
+pub type Lights = on | off
+pub data Settings { speed: Airspeed, lights: Lights }
+pub type Change = speed(Airspeed) | lights(Lights)
+
+pub fn Settings.after(self, change: Change) -> Settings {
+  match change {
+    :speed(speed) => Settings { ..self, speed }
+    :lights(lights) => Settings { ..self, lights }
+  }
+}
+
+// Returns the fewest changes that turn these settings into the wanted ones.
+pub fn Settings.changes_to(self, wanted: Settings) -> List<Change> {
+  var changes = List<Change>()
+  if @speed != wanted.speed { changes.push(:speed(wanted.speed)) }
+  if @lights != wanted.lights { changes.push(:lights(wanted.lights)) }
+  changes
+}
+
+// Something that the aircraft does where it is.
+pub type Action = drop | land
+
+// Only `fly` moves the aircraft. It flies a straight leg with the settings that are in force.
+pub type Entry = fly(Place) | set(Change) | act(Action)
+
+pub data State { position: Position, settings: Settings }
+
+pub fn State.after(self, entry: Entry) -> State {
+  match entry {
+    :fly(place) => State { ..self, position: place.position }
+    :set(change) => State { ..self, settings: @settings.after(change) }
+    :act(_) => self
+  }
+}
+
+pub spec fn state_after(start: State, entries: [Entry]) -> State {
+  last = entries.last() else return start
+  state_after(start, entries[..entries.size - 1]).after(last)
+}
+
+// What an observer would see the aircraft do.
+pub type Move = leg(from: Position, to: Position, settings: Settings) | action(Action, state: State)
+
+// The flight that a list describes. Flying to where the aircraft already is moves nothing.
+pub spec fn moves(start: State, entries: [Entry]) -> [Move] {
+  last = entries.last() else return []
+  earlier = entries[..entries.size - 1]
+  state = state_after(start, earlier)
+  match last {
+    :fly(place) if place.position != state.position =>
+      moves(start, earlier) + [Move.leg(state.position, place.position, state.settings)]
+    :act(action) => moves(start, earlier) + [Move.action(action, state)]
+    :fly(_) | :set(_) => moves(start, earlier)
+  }
+}

@@ -1,0 +1,113 @@
+// Removes the entries that make no difference to the flight.
+import ./route { Entry, Move, Position, Settings, State, moves, state_after }
+
+// Whether `point` is exactly `part / whole` of the way along the leg, and at neither end.
+spec fn is_fraction_along(
+  point: Position,
+  from: Position,
+  to: Position,
+  part: Int,
+  whole: Int,
+) -> Bool {
+  0 < part < whole
+    and whole * (point.east - from.east) == part * (to.east - from.east)
+    and whole * (point.north - from.north) == part * (to.north - from.north)
+    and whole * (point.altitude - from.altitude) == part * (to.altitude - from.altitude)
+}
+
+spec fn lies_on_leg(point: Position, from: Position, to: Position) -> Bool {
+  opaque
+  any part: Int, whole: Int { is_fraction_along(point, from, to, part, whole) }
+}
+
+// Whether two flights have the same moves in the same order, except that a leg of `short` may be
+// flown in `long` as several pieces, each with that leg's settings.
+pub spec fn is_same_flight(long: [Move], short: [Move]) -> Bool {
+  decreases long.size
+
+  if long.is_empty() or short.is_empty() { return long.is_empty() and short.is_empty() }
+  long_before = long[..long.size - 1]
+  short_before = short[..short.size - 1]
+  if long[long.size - 1] == short[short.size - 1] {
+    return is_same_flight(long_before, short_before)
+  }
+
+  :leg(cut, piece_end, piece_settings) = long[long.size - 1] else return false
+  :leg(from, to, settings) = short[short.size - 1] else return false
+  piece_end == to
+    and piece_settings == settings
+    and lies_on_leg(cut, from, to)
+    and is_same_flight(long_before, short_before + [Move.leg(from, cut, settings)])
+}
+
+// The distance along the axes. On one straight line, it's in proportion to the true distance.
+fn grid_distance(a: Position, b: Position) -> Int {
+  (a.east - b.east).abs() + (a.north - b.north).abs() + (a.altitude - b.altitude).abs()
+}
+
+fn is_on_the_way(point: Position, from: Position, to: Position) -> Bool {
+  claim if result {
+    lies_on_leg(point, from, to) and from != to and from != point
+  }
+
+  part = grid_distance(from, point)
+  whole = grid_distance(from, to)
+  is_on_line = 0 < part < whole
+    and whole * (point.east - from.east) == part * (to.east - from.east)
+    and whole * (point.north - from.north) == part * (to.north - from.north)
+    and whole * (point.altitude - from.altitude) == part * (to.altitude - from.altitude)
+  prove if is_on_line { is_fraction_along(point, from, to, part, whole) }
+  is_on_line
+}
+
+spec fn count_differences(a: Settings, b: Settings) -> Int {
+  (if a.speed == b.speed { 0 } else { 1 }) + (if a.lights == b.lights { 0 } else { 1 })
+}
+
+// Leaves out repeated points, points in the middle of a straight leg, and setting changes that
+// change nothing or are overridden before they're used.
+pub fn shorten(start: State, entries: [Entry]) -> List<Entry> {
+  claim is_same_flight(moves(start, entries), moves(start, result))
+  claim result.size <= entries.size
+
+  var short = List<Entry>()
+  var state = start
+
+  // Changes are held back until a move needs them, so these can lag behind the state's.
+  var written = start.settings
+
+  // Where the last leg began, if nothing has been written since.
+  var leg_start: Position? = none
+  for at, entry in entries {
+    invariant state == state_after(start, entries[..at])
+    invariant state_after(start, short) == State { position: state.position, settings: written }
+    invariant is_same_flight(moves(start, entries[..at]), moves(start, short))
+    invariant short.size + count_differences(written, state.settings) <= at
+    invariant if leg_start is some(from) {
+      short.size > 0
+        and short[short.size - 1] is :fly(_)
+        and from != state.position
+        and state_after(start, short[..short.size - 1])
+          == State { position: from, settings: written }
+    }
+
+    match entry {
+      :set(_) => {}
+      :fly(place) if place.position == state.position => {}
+      :fly(place)
+        if leg_start is some(from)
+          and written == state.settings
+          and is_on_the_way(state.position, from, place.position) => short[short.size - 1] = entry
+      :fly(_) | :act(_) => {
+        for change in written.changes_to(state.settings) { short.push(:set(change)) }
+        short.push(entry)
+        written = state.settings
+        leg_start = if entry is :fly(_) { state.position } else { none }
+      }
+    }
+
+    state = state.after(entry)
+  }
+
+  short
+}

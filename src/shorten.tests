@@ -1,0 +1,105 @@
+import ./route { Action, Lights, Place }
+
+const start = State {
+  position: Position { east: 0, north: 0, altitude: 0 },
+  settings: Settings { speed: 28, lights: :off },
+}
+
+fn fly(east: Int, north: Int, altitude: Int = 0) -> Entry {
+  :fly(Place { name: "point", position: Position { east, north, altitude } })
+}
+
+fn is_kept(entries: [Entry]) -> Bool { shorten(start, entries) == entries }
+
+test "repeated points and points on a straight leg are removed" {
+  expect shorten(start, []).is_empty()
+  expect shorten(start, [fly(0, 0), fly(5, 1), fly(5, 1)]) == [fly(5, 1)]
+  expect shorten(start, [fly(2, 1, 3), fly(4, 2, 6), fly(10, 5, 15)]) == [fly(10, 5, 15)]
+}
+
+test "a turn, a reversal and a change of slope are kept, however slight" {
+  expect is_kept([fly(5_000_000, 0), fly(10_000_000, 1)])
+  expect is_kept([fly(10, 0), fly(5, 0)])
+  expect is_kept([fly(10, 0), fly(0, 0)])
+  expect is_kept([fly(10, 0), fly(-10, 0)])
+  expect is_kept([fly(10, 0), fly(20, 0, 1)])
+}
+
+test "a point on a straight leg is kept if something happens there" {
+  expect is_kept([fly(1, 0), :set(:speed(20)), fly(2, 0)])
+  expect is_kept([fly(1, 0), :set(:lights(:on)), fly(2, 0)])
+  expect is_kept([fly(1, 0), :act(:drop), :act(:drop), fly(2, 0)])
+}
+
+test "changes that nothing uses are removed" {
+  expect shorten(start, [:set(:speed(28)), fly(1, 0), :set(:speed(20))]) == [fly(1, 0)]
+  expect shorten(start, [fly(1, 0), :set(:speed(20)), fly(1, 0), :set(:speed(28)), fly(2, 0)])
+    == [fly(2, 0)]
+}
+
+// The model flies a list in the smallest steps that land on whole metres. Two lists have the same
+// path and settings just when they have the same steps.
+data Tick { east: Int, north: Int, altitude: Int, speed: Int, lights: Lights, action: Action? }
+
+fn ticks(entries: [Entry]) -> List<Tick> {
+  var now = Tick { east: 0, north: 0, altitude: 0, speed: 28, lights: :off, action: none }
+  var seen = List<Tick>()
+  for entry in entries {
+    match entry {
+      :set(:speed(speed)) => now.speed = speed
+      :set(:lights(lights)) => now.lights = lights
+      :act(action) => seen.push(Tick { ..now, action })
+      :fly(place) => {
+        east = place.position.east - now.east
+        north = place.position.north - now.north
+        up = place.position.altitude - now.altitude
+        steps = east.gcd(north).gcd(up)
+        for _ in 0..steps {
+          now.east += east / steps
+          now.north += north / steps
+          now.altitude += up / steps
+          seen.push(now)
+        }
+      }
+    }
+  }
+
+  seen
+}
+
+// Moves are short and relative, so that they often line up.
+type Shift = Int where -1 <= it <= 2
+type Step = level(Shift, Shift) | slope(Shift, Shift) | again | fast | slow | light(Lights) | drop
+
+fn entries_of(steps: [Step]) -> List<Entry> {
+  var at = (0, 0, 0), shift = (1, 0, 0), entries = List<Entry>()
+  for step in steps {
+    match step {
+      :level(east, north) => shift = (east, north, 0)
+      :slope(east, up) => shift = (east, 0, up)
+      :again => {}
+      :fast => entries.push(:set(:speed(28)))
+      :slow => entries.push(:set(:speed(20)))
+      :light(lights) => entries.push(:set(:lights(lights)))
+      :drop => entries.push(:act(:drop))
+    }
+
+    if step is :level(_, _) | :slope(_, _) | :again {
+      at = (at.0 + shift.0, at.1 + shift.1, at.2 + shift.2)
+      entries.push(fly(at.0, at.1, at.2))
+    }
+  }
+
+  entries
+}
+
+test "the short list flies the same steps, and needs every entry that it has" (steps: List<Step>) {
+  entries = entries_of(steps)
+  short = shorten(start, entries)
+  expect ticks(short) == ticks(entries)
+  for at in 0..short.size {
+    var fewer = copy short
+    _ = fewer.remove(at)
+    expect ticks(fewer) != ticks(entries)
+  }
+}
