@@ -1,0 +1,96 @@
+// The day's wind, and how long a straight flight takes in it.
+import ./route { Airspeed, Position, max_airspeed }
+
+pub type Bearing = Int where 0 <= it <= 360  // Degrees clockwise from north.
+pub type Tenths = Decimal(1)
+pub type WindSpeed = Tenths where 0 <= it <= 200  // m/s
+
+// The wind as a forecast gives it. `from` is where it comes from.
+pub data Wind { from: Bearing, speed: WindSpeed }
+
+// Reads a wind such as 270/6.5.
+pub fn Wind.read(text: Str) -> Wind? {
+  (from, speed) = text.cut('/')
+  Wind {
+    from: try Bearing.of(try from.parse_digits(10)),
+    speed: try WindSpeed.of(try Tenths.read(try speed)),
+  }
+}
+
+// Which way the air moves, in mm/s.
+type Component = Int where -200_000 <= it <= 200_000
+pub data Drift { east: Component, north: Component }
+
+// This is the only use of floats. Each part is rounded to the nearest mm/s.
+pub fn Wind.drift(self) -> Drift {
+  angle = F64(@from).to_radians()
+  Drift { east: component(@speed, -angle.sin()), north: component(@speed, -angle.cos()) }
+}
+
+fn component(speed: WindSpeed, share: F64) -> Component {
+  (F64(speed.units * 100) * share).round().to_int(-200_000, 200_000)
+    else panic("a part of the wind is no faster than the whole")
+}
+
+// The largest battery lasts this many milliseconds at the lowest power.
+pub const longest_flight = 360_000_000_000
+pub type Milliseconds = Int where 0 <= it <= longest_flight
+
+// Whether `time` is enough to get `east` and `north` metres over the ground. The air carries the
+// aircraft some of the way, and it has to fly the rest through the air. Both sides are in square
+// micrometres.
+pub spec fn is_enough_time(time: Int, east: Int, north: Int, speed: Int, drift: Drift) -> Bool {
+  air_east = east * 1_000_000 - drift.east * time
+  air_north = north * 1_000_000 - drift.north * time
+  range = speed * 1000 * time
+  time >= 0 and air_east * air_east + air_north * air_north <= range * range
+}
+
+pub spec fn arrives_within(
+  time: Int,
+  from: Position,
+  to: Position,
+  speed: Int,
+  drift: Drift,
+) -> Bool {
+  is_enough_time(time, to.east - from.east, to.north - from.north, speed, drift)
+}
+
+fn arrives(
+  time: Milliseconds,
+  from: Position,
+  to: Position,
+  speed: Airspeed,
+  drift: Drift,
+) -> Bool {
+  claim result == arrives_within(time, from, to, speed, drift)
+
+  air_east = i128((to.east - from.east) * 1_000_000 - drift.east * time)
+  air_north = i128((to.north - from.north) * 1_000_000 - drift.north * time)
+  range = i128(speed * 1000 * time)
+  air_east * air_east + air_north * air_north <= range * range
+}
+
+// Returns the time of a straight flight, rounded up, or none if it would outlast any battery. The
+// search is on whole numbers, so that no rounding can make a flight look shorter than it is. It
+// finds the first arrival if the wind is slower than the aircraft.
+pub fn flight_time(from: Position, to: Position, speed: Airspeed, drift: Drift) -> Milliseconds? {
+  claim (result is none) == not arrives_within(longest_flight, from, to, speed, drift)
+  claim if result is some(time) {
+    arrives_within(time, from, to, speed, drift)
+      and not arrives_within(time - 1, from, to, speed, drift)
+  }
+
+  if not arrives(longest_flight, from, to, speed, drift) { return none }
+  var too_short = -1, enough = longest_flight
+  while enough - too_short > 1 {
+    invariant -1 <= too_short < enough <= longest_flight
+    invariant arrives_within(enough, from, to, speed, drift)
+    invariant not arrives_within(too_short, from, to, speed, drift)
+
+    middle = too_short + (enough - too_short) / 2
+    if arrives(middle, from, to, speed, drift) { enough = middle } else { too_short = middle }
+  }
+
+  enough
+}

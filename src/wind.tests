@@ -1,0 +1,57 @@
+const origin = Position { east: 0, north: 0, altitude: 0 }
+
+fn time_to(east: Int, north: Int, wind: Str) -> Milliseconds? {
+  drift = (Wind.read(wind) else panic("that's a wind")).drift()
+  flight_time(origin, Position { east, north, altitude: 0 }, 25, drift)
+}
+
+test "a wind is a bearing and a speed" {
+  expect Wind.read("270/6.5") == Wind { from: 270, speed: 6.5 }
+  expect Wind.read("090/0") == Wind { from: 90, speed: 0 }
+  expect Wind.read(each("", "270", "270/", "/6", "361/6", "-1/6", "90/-1", "90/6.55", "90/201"))
+    is none
+}
+
+test "a wind is named for where it comes from" {
+  expect time_to(0, 6000, "0/0") == 240_000
+  expect time_to(0, 6000, each("0/5", "360/5")) == 300_000
+  expect time_to(0, 6000, "180/5") == 200_000
+  expect time_to(6000, 0, "90/5") == 300_000
+  expect time_to(6000, 0, "270/5") == 200_000
+}
+
+test "a crosswind slows the aircraft too" {
+  expect time_to(0, 6000, each("90/15", "270/15")) == 300_000
+}
+
+test "the shortest and the longest flights" {
+  expect time_to(0, 0, "45/10") == 0
+  expect time_to(0, 1, "180/5") == 34
+  expect time_to(0, 1, "0/25") is none
+
+  far = Position { east: 10_000_000, north: 10_000_000, altitude: 0 }
+  other = Position { east: -10_000_000, north: -10_000_000, altitude: 0 }
+  expect flight_time(far, other, 200, Wind { from: 225, speed: 200 }.drift()) is none
+  expect flight_time(far, other, 1, Drift { east: 0, north: 0 }) == 28_284_271_248
+}
+
+type Metres = Int where -100_000 <= it <= 100_000
+type Breeze = Int where 0 <= it <= 200  // Tenths of a m/s.
+
+test "agrees with the navigator's wind triangle" (
+  east: Metres,
+  north: Metres,
+  from: Bearing,
+  breeze: Breeze,
+) {
+  wind = F64(breeze) / 10.0
+  off_the_nose = F64(from).to_radians() - F64(east).atan2(F64(north))
+  crosswind = wind * off_the_nose.sin()
+  ground_speed = (25.0 * 25.0 - crosswind * crosswind).sqrt() - wind * off_the_nose.cos()
+  expected = F64(east * east + north * north).sqrt() / ground_speed * 1000.0
+
+  time = time_to(east, north, "{from}/{wind.to_fixed(1)}") else panic("the wind is slow enough")
+
+  // The wind is rounded by under 1 mm/s, and the ground speed is at least 5 m/s.
+  expect (F64(time) - expected).abs() <= 1.0 + expected / 5000.0
+}
