@@ -1,31 +1,36 @@
 // The day's wind, and how long a straight flight takes in it.
-import ./route { Airspeed, Position, max_airspeed }
+import ./route { Airspeed, Position }
 
 pub type Bearing = Int where 0 <= it <= 360  // Degrees clockwise from north.
 pub type Tenths = Decimal(1)
 pub type WindSpeed = Tenths where 0 <= it <= 200  // m/s
 
 // The wind as a forecast gives it. `from` is where it comes from.
-pub data Wind { from: Bearing, speed: WindSpeed }
+pub type Wind {
+  pub readonly from: Bearing,
+  pub readonly speed: WindSpeed,
+  pub readonly drift: Drift,
+}
+
+// This is the only use of floats. Each part of the drift is rounded to the nearest mm/s.
+pub fn Wind.new(from: Bearing, speed: WindSpeed) -> Wind {
+  angle = F64(from).to_radians()
+  drift = Drift { east: component(speed, -angle.sin()), north: component(speed, -angle.cos()) }
+  Wind { from, speed, drift }
+}
 
 // Reads a wind such as 270/6.5.
 pub fn Wind.read(text: Str) -> Wind? {
   (from, speed) = text.cut('/')
-  Wind {
-    from: try Bearing.of(try from.parse_digits(10)),
-    speed: try WindSpeed.of(try Tenths.read(try speed)),
-  }
+  bearing = try Bearing.of(try from.parse_digits(10))
+  Wind(bearing, try WindSpeed.of(try Tenths.read(try speed)))
 }
+
+pub fn Wind.is_slower_than(self, airspeed: Airspeed) -> Bool { @speed.units < airspeed * 10 }
 
 // Which way the air moves, in mm/s.
 type Component = Int where -200_000 <= it <= 200_000
 pub data Drift { east: Component, north: Component }
-
-// This is the only use of floats. Each part is rounded to the nearest mm/s.
-pub fn Wind.drift(self) -> Drift {
-  angle = F64(@from).to_radians()
-  Drift { east: component(@speed, -angle.sin()), north: component(@speed, -angle.cos()) }
-}
 
 fn component(speed: WindSpeed, share: F64) -> Component {
   (F64(speed.units * 100) * share).round().to_int(-200_000, 200_000)

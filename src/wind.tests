@@ -1,13 +1,13 @@
 const origin = Position { east: 0, north: 0, altitude: 0 }
 
 fn time_to(east: Int, north: Int, wind: Str) -> Milliseconds? {
-  drift = (Wind.read(wind) else panic("that's a wind")).drift()
+  drift = (Wind.read(wind) else panic("that's a wind")).drift
   flight_time(origin, Position { east, north, altitude: 0 }, 25, drift)
 }
 
 test "a wind is a bearing and a speed" {
-  expect Wind.read("270/6.5") == Wind { from: 270, speed: 6.5 }
-  expect Wind.read("090/0") == Wind { from: 90, speed: 0 }
+  expect Wind.read("270/6.5") == Wind(270, 6.5)
+  expect Wind.read("090/0") == Wind(90, 0)
   expect Wind.read(each("", "270", "270/", "/6", "361/6", "-1/6", "90/-1", "90/6.55", "90/201"))
     is none
 }
@@ -31,7 +31,7 @@ test "the shortest and the longest flights" {
 
   far = Position { east: 10_000_000, north: 10_000_000, altitude: 0 }
   other = Position { east: -10_000_000, north: -10_000_000, altitude: 0 }
-  expect flight_time(far, other, 200, Wind { from: 225, speed: 200 }.drift()) is none
+  expect flight_time(far, other, 200, Wind(225, 200).drift) is none
   expect flight_time(far, other, 1, Drift { east: 0, north: 0 }) == 28_284_271_248
 }
 

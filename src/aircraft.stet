@@ -1,0 +1,69 @@
+// The aircraft's energy table, and what a straight flight costs under it.
+import ./route { Airspeed, Position, Settings, State }
+import ./wind { Drift, Milliseconds, arrives_within, flight_time }
+
+// Energy is counted in millijoules, so that watts times milliseconds needs no rounding.
+pub const watt_hour = 3_600_000
+pub const max_watt_hours = 100_000
+pub const max_watts = 1_000_000
+pub type Energy = Int where 0 <= it <= max_watt_hours * watt_hour
+pub type Watts = Int where 1 <= it <= max_watts
+
+pub type Load = loaded | empty
+pub data Power { loaded: Watts, empty: Watts }
+pub data Climb { loaded: Energy, empty: Energy }  // For each metre gained.
+
+pub data Aircraft {
+  max_entries: Size,
+  battery: Energy,
+  reserve: Energy,  // What has to be left after any landing.
+  launch: Energy,
+  landing: Energy,
+  climb: Climb,
+  power: Map<Airspeed, Power>,
+  defaults: Settings,
+}
+
+// A straight flight. It may cost more than the battery holds.
+pub data Trip { time: Milliseconds, energy: Cost }
+pub type Cost = Int where 0 <= it <= 1 << 60
+
+// What the table charges for `time` in the air and a gain of `rise` metres. Descending gives
+// nothing back.
+pub spec fn table_energy(power: Power, climb: Climb, load: Load, time: Int, rise: Int) -> Int {
+  match load {
+    :loaded => power.loaded * time + if rise > 0 { climb.loaded * rise } else { 0 }
+    :empty => power.empty * time + if rise > 0 { climb.empty * rise } else { 0 }
+  }
+}
+
+// Whether the trip has the time that it takes to get there, and the energy for that time.
+pub spec fn Aircraft.is_true_trip(
+  self,
+  trip: Trip,
+  state: State,
+  load: Load,
+  to: Position,
+  drift: Drift,
+) -> Bool {
+  power = @power.get(state.settings.speed) else return false
+  arrives_within(trip.time, state.position, to, state.settings.speed, drift)
+    and not arrives_within(trip.time - 1, state.position, to, state.settings.speed, drift)
+    and trip.energy
+      == table_energy(power, @climb, load, trip.time, to.altitude - state.position.altitude)
+}
+
+// Returns none if the flight would outlast any battery.
+pub fn Aircraft.trip(self, state: State, load: Load, to: Position, drift: Drift) -> Trip? {
+  require @power.has(state.settings.speed)
+  claim if result is some(trip) { @is_true_trip(trip, state, load, to, drift) }
+
+  time = try flight_time(state.position, to, state.settings.speed, drift)
+  power = @power[state.settings.speed]
+  (watts, climb) = match load {
+    :loaded => (power.loaded, @climb.loaded)
+    :empty => (power.empty, @climb.empty)
+  }
+
+  Trip { time, energy: watts * time + climb * max(to.altitude - state.position.altitude, 0) }
+}

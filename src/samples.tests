@@ -1,0 +1,24 @@
+// Values that several modules' tests use.
+import ./aircraft { Aircraft, Climb, Power, watt_hour }
+import ./route { Entry, Place, Position, Settings }
+
+// The numbers are round. In still air at 25 m/s, a kilometre costs 5 Wh loaded and 4 Wh empty.
+pub fn sample_aircraft() -> Aircraft {
+  Aircraft {
+    max_entries: 20,
+    battery: 500 * watt_hour,
+    reserve: 100 * watt_hour,
+    launch: 10 * watt_hour,
+    landing: 5 * watt_hour,
+    climb: Climb { loaded: watt_hour / 10, empty: watt_hour / 20 },
+    power: Map.of_pairs([
+      (25, Power { loaded: 450, empty: 360 }),
+      (20, Power { loaded: 432, empty: 324 }),
+    ]),
+    defaults: Settings { speed: 25, lights: :off },
+  }
+}
+
+pub fn place(name: Str, east: Int, north: Int, altitude: Int = 0) -> Place {
+  Place { name, position: Position { east, north, altitude } }
+}
