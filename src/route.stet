@@ -67,3 +67,6 @@ pub spec fn moves(start: State, entries: [Entry]) -> [Move] {
     :fly(_) | :set(_) => moves(start, earlier)
   }
 }
+
+// A flight from its launch, which is entry 1 of the list.
+pub data Route { launch: Place, parcels: Size, entries: List<Entry> }

@@ -1,0 +1,167 @@
+// Predicts the reserve at each entry of a route, and gives each leg a fallback landing site.
+import ./aircraft { Aircraft, Load, Trip }
+import ./route { Airspeed, Entry, Place, Route, State, state_after }
+import ./wind { Wind }
+
+pub data Conditions { aircraft: Aircraft, wind: Wind, sites: List<Place> }
+
+// `trip` starts at the end of the leg, which is the worst place to divert from. `reserve` is what's
+// left after landing at the site.
+pub data Fallback { site: Place, trip: Trip, reserve: Int }
+pub data Leg { trip: Trip, fallback: Fallback }
+
+// `reserve` is what's left in the battery once the entry is done.
+pub data Row { entry: Entry, reserve: Int, leg: Leg? }
+pub data Plan { launch: Place, launch_reserve: Int, rows: List<Row> }
+
+pub type Reason =
+  | unknown_speed(Airspeed)
+  | wind_too_strong(Airspeed)
+  | out_of_range  // The leg, or the way from it to every site, would outlast any battery.
+  | no_fallback(best: Fallback)
+  | low_reserve(Int)
+
+pub type Refusal =
+  | too_long(needed: Int)
+  | at_launch(reserve: Int)
+  | at_entry(number: Int, entry: Entry, reason: Reason)
+
+pub fn start_of(route: Route, aircraft: Aircraft) -> State {
+  State { position: route.launch.position, settings: aircraft.defaults }
+}
+
+// The fallback is one of the sites. After the whole leg, with the same speed and load, the aircraft
+// can still fly there and land with the required reserve.
+pub spec fn Conditions.is_safe_leg(
+  self,
+  leg: Leg,
+  state: State,
+  load: Load,
+  to: Place,
+  before: Int,
+) -> Bool {
+  fallback = leg.fallback
+  at_end = State { position: to.position, settings: state.settings }
+  @aircraft.is_true_trip(leg.trip, state, load, to.position, @wind.drift)
+    and @sites.has(fallback.site)
+    and @aircraft.is_true_trip(fallback.trip, at_end, load, fallback.site.position, @wind.drift)
+    and fallback.reserve == before - leg.trip.energy - fallback.trip.energy - @aircraft.landing
+    and fallback.reserve >= @aircraft.reserve
+}
+
+// `state`, `load` and `before` describe the aircraft as it begins the row's entry.
+pub spec fn Conditions.is_safe_row(self, row: Row, state: State, load: Load, before: Int) -> Bool {
+  opaque
+  match row.entry {
+    :fly(to) => row.leg is some(leg)
+      and @is_safe_leg(leg, state, load, to, before)
+      and row.reserve == before - leg.trip.energy
+    :act(:land) => row.leg is none and row.reserve == before - @aircraft.landing
+    :act(:drop) | :set(_) => row.leg is none and row.reserve == before
+  }
+}
+
+spec fn load_after(parcels: Int, entries: [Entry]) -> Load {
+  if entries.count(entry => entry is :act(:drop)) < parcels { :loaded } else { :empty }
+}
+
+// Whether the plan is the route's list, fits the aircraft, and is safe at every entry.
+pub spec fn Conditions.is_safe_plan(self, plan: Plan, route: Route) -> Bool {
+  plan.launch == route.launch
+    and plan.rows.size == route.entries.size
+    and 1 + plan.rows.size <= @aircraft.max_entries
+    and plan.launch_reserve == @aircraft.battery - @aircraft.launch
+    and plan.launch_reserve >= @aircraft.reserve
+    and every at, row in plan.rows {
+      row.entry == route.entries[at]
+        and row.reserve >= @aircraft.reserve
+        and @is_safe_row(
+          row,
+          state_after(start_of(route, @aircraft), route.entries[..at]),
+          load_after(route.parcels, route.entries[..at]),
+          if at == 0 { plan.launch_reserve } else { plan.rows[at - 1].reserve },
+        )
+    }
+}
+
+// Returns the site that costs least to reach, and of equals the first.
+fn Conditions.cheapest_site(self, state: State, load: Load) -> (Place, Trip)? {
+  require @aircraft.power.has(state.settings.speed)
+  claim if result is some((site, trip)) {
+    @sites.has(site) and @aircraft.is_true_trip(trip, state, load, site.position, @wind.drift)
+  }
+
+  var best: (Place, Trip)? = none
+  for site in @sites {
+    trip = @aircraft.trip(state, load, site.position, @wind.drift) else continue
+    if best is some((_, cheapest)) and cheapest.energy <= trip.energy { continue }
+    best = (site, trip)
+  }
+
+  best
+}
+
+fn Conditions.plan_leg(self, state: State, load: Load, to: Place, before: Int) -> Leg {
+  claim if succeeds { @is_safe_leg(result, state, load, to, before) }
+
+  speed = state.settings.speed
+  if not @aircraft.power.has(speed) { fail Reason.unknown_speed(speed) }
+  if not @wind.is_slower_than(speed) { fail Reason.wind_too_strong(speed) }
+  trip = @aircraft.trip(state, load, to.position, @wind.drift) else fail Reason.out_of_range
+  (site, diversion) =
+    @cheapest_site(State { ..state, position: to.position }, load) else fail Reason.out_of_range
+
+  reserve = before - trip.energy - diversion.energy - @aircraft.landing
+  fallback = Fallback { site, trip: diversion, reserve }
+  if reserve < @aircraft.reserve { fail Reason.no_fallback(fallback) }
+  Leg { trip, fallback }
+}
+
+fn Conditions.plan_row(self, entry: Entry, state: State, load: Load, before: Int) -> Row {
+  claim if succeeds {
+    result.entry == entry
+      and result.reserve >= @aircraft.reserve
+      and @is_safe_row(result, state, load, before)
+  }
+
+  row = match entry {
+    :fly(to) => {
+      leg = @plan_leg(state, load, to, before)
+      Row { entry, reserve: before - leg.trip.energy, leg }
+    }
+    :act(:land) => Row { entry, reserve: before - @aircraft.landing, leg: none }
+    :act(:drop) | :set(_) => Row { entry, reserve: before, leg: none }
+  }
+
+  if row.reserve < @aircraft.reserve { fail Reason.low_reserve(row.reserve) }
+  row
+}
+
+pub fn Conditions.plan(self, route: Route) -> Plan {
+  claim if succeeds { @is_safe_plan(result, route) }
+
+  needed = 1 + route.entries.size
+  if needed > @aircraft.max_entries { fail Refusal.too_long(needed) }
+  launch_reserve = @aircraft.battery - @aircraft.launch
+  if launch_reserve < @aircraft.reserve { fail Refusal.at_launch(launch_reserve) }
+
+  var rows = List<Row>(), state = start_of(route, @aircraft), reserve = launch_reserve, drops = 0
+  for at, entry in route.entries {
+    invariant rows.size == at
+    invariant state == state_after(start_of(route, @aircraft), route.entries[..at])
+    invariant drops == route.entries[..at].count(done => done is :act(:drop))
+    invariant reserve == if at == 0 { launch_reserve } else { rows[at - 1].reserve }
+
+    load: Load = if drops < route.parcels { :loaded } else { :empty }
+    row = @plan_row(entry, state, load, reserve) catch reason {
+      fail Refusal.at_entry(at + 2, entry, reason)
+    }
+
+    reserve = row.reserve
+    rows.push(row)
+    state = state.after(entry)
+    if entry is :act(:drop) { drops += 1 }
+  }
+
+  Plan { launch: route.launch, launch_reserve, rows }
+}

@@ -1,0 +1,94 @@
+import ./aircraft { watt_hour }
+import ./samples { place, sample_aircraft }
+
+const base = place("base", 0, 0)
+
+fn conditions(sites: [Place] = [], wind: Wind = Wind(0, 0)) -> Conditions {
+  Conditions { aircraft: sample_aircraft(), wind, sites: [base] + sites }
+}
+
+fn north(km: Int) -> Entry { :fly(place("point", 0, km * 1000)) }
+
+fn delivery(km: Int, parcels: Size = 1) -> Route {
+  Route { launch: base, parcels, entries: [north(km), :act(:drop), :fly(base), :act(:land)] }
+}
+
+fn reserves(plan: Plan) -> List<Int> { plan.rows.map(row => row.reserve / watt_hour) }
+
+fn fallbacks(plan: Plan) -> List<Text> {
+  plan.rows.filter_map(
+    row => row.leg.map(leg => "{leg.fallback.site.name} {leg.fallback.reserve / watt_hour}")
+  )
+}
+
+test "each entry has its reserve, and each leg a fallback" {
+  plan = conditions().plan(delivery(20))
+  expect plan.launch_reserve == 490 * watt_hour
+  expect reserves(plan) == [390, 390, 310, 305]
+  expect fallbacks(plan) == ["base 285", "base 305"]
+}
+
+test "the aircraft is loaded until its last parcel is dropped" {
+  expect reserves(conditions().plan(delivery(20, parcels: 2))) == [390, 390, 290, 285]
+}
+
+test "the fallback is the cheapest site, which needn't be the nearest" {
+  sites = [place("upwind", 0, 24_000), place("downwind", 0, 15_000), place("hill", 0, 20_000, 900)]
+  expect fallbacks(conditions(sites).plan(delivery(20)))[0] == "upwind 365"
+  expect fallbacks(conditions(sites, Wind(0, 5)).plan(delivery(20)))[0] == "downwind 339"
+}
+
+test "of equal sites the first is chosen" {
+  sites = [place("west", -1000, 20_000), place("east", 1000, 20_000)]
+  expect fallbacks(conditions(sites).plan(delivery(20)))[0] == "west 380"
+}
+
+test "a mission that could get home empty is refused if it couldn't divert loaded" {
+  expect conditions().plan(delivery(40)) fails Refusal.at_entry(2, _, :no_fallback(Fallback {
+    reserve: 306_000_000,
+    ..,
+  }))
+
+  expect reserves(conditions([place("strip", 0, 30_000)]).plan(delivery(40)))
+    == [290, 290, 130, 125]
+}
+
+test "exactly the required reserve is enough, and a millijoule less isn't" {
+  var day = conditions()
+  day.aircraft.reserve = 285 * watt_hour
+  expect day.plan(delivery(20)).rows.size == 4
+  day.aircraft.reserve += 1
+  expect day.plan(delivery(20)) fails Refusal.at_entry(2, _, :no_fallback(_))
+}
+
+test "the launch counts as an entry" {
+  var day = conditions()
+  day.aircraft.max_entries = 5
+  expect day.plan(delivery(1)).rows.size == 4
+  day.aircraft.max_entries = 4
+  expect day.plan(delivery(1)) fails Refusal.too_long(5)
+}
+
+test "a mission with no legs still needs its reserve" {
+  var day = conditions()
+  hop = Route { launch: base, parcels: 0, entries: [:act(:land)] }
+  day.aircraft.reserve = 486 * watt_hour
+  expect day.plan(hop) fails Refusal.at_entry(2, _, :low_reserve(_))
+  day.aircraft.reserve = 491 * watt_hour
+  expect day.plan(hop) fails Refusal.at_launch(_)
+}
+
+test "a leg is refused if the table can't cost it" {
+  route = Route { launch: base, parcels: 0, entries: [:set(:speed(21)), north(1)] }
+  expect conditions().plan(route) fails Refusal.at_entry(3, _, :unknown_speed(21))
+  expect conditions(wind: Wind(180, 25)).plan(delivery(1)) fails Refusal.at_entry(
+    2,
+    _,
+    :wind_too_strong(25),
+  )
+  expect Conditions { ..conditions(), sites: [] }.plan(delivery(1)) fails Refusal.at_entry(
+    2,
+    _,
+    :out_of_range,
+  )
+}
