@@ -14,7 +14,7 @@ pub data Power { loaded: Watts, empty: Watts }
 pub data Climb { loaded: Energy, empty: Energy }  // For each metre gained.
 
 pub data Aircraft {
-  max_entries: Size,
+  max_entries: Int,
   battery: Energy,
   reserve: Energy,  // What has to be left after any landing.
   launch: Energy,

@@ -9,7 +9,7 @@ fn conditions(sites: [Place] = [], wind: Wind = Wind(0, 0)) -> Conditions {
 
 fn north(km: Int) -> Entry { :fly(place("point", 0, km * 1000)) }
 
-fn delivery(km: Int, parcels: Size = 1) -> Route {
+fn delivery(km: Int, parcels: Int = 1) -> Route {
   Route { launch: base, parcels, entries: [north(km), :act(:drop), :fly(base), :act(:land)] }
 }
 

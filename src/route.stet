@@ -69,4 +69,4 @@ pub spec fn moves(start: State, entries: [Entry]) -> [Move] {
 }
 
 // A flight from its launch, which is entry 1 of the list.
-pub data Route { launch: Place, parcels: Size, entries: List<Entry> }
+pub data Route { launch: Place, parcels: Int, entries: List<Entry> }

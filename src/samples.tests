@@ -1,6 +1,6 @@
 // Values that several modules' tests use.
 import ./aircraft { Aircraft, Climb, Power, watt_hour }
-import ./route { Entry, Place, Position, Settings }
+import ./route { Place, Position, Settings }
 
 // The numbers are round. In still air at 25 m/s, a kilometre costs 5 Wh loaded and 4 Wh empty.
 pub fn sample_aircraft() -> Aircraft {
@@ -22,3 +22,16 @@ pub fn sample_aircraft() -> Aircraft {
 pub fn place(name: Str, east: Int, north: Int, altitude: Int = 0) -> Place {
   Place { name, position: Position { east, north, altitude } }
 }
+
+pub const sample_aircraft_file = """
+  entries 20
+  battery 500 Wh
+  reserve 100 Wh
+  launch 10 Wh
+  landing 5 Wh
+  climb loaded 0.1 empty 0.05 Wh/m
+  speed 25 m/s loaded 450 empty 360 W
+  speed 20 m/s loaded 432 empty 324 W
+  default speed 25
+  default lights off
+  """
