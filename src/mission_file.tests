@@ -1,0 +1,55 @@
+import ./samples { place }
+
+const network = "site base 0 0 1500\npoint ridge -40 9000 1900\nsite strip 5 6 7\n"
+
+fn read_files(text: Str) -> Program {
+  read_program([Source { name: "network", text: network }, Source { name: "m", text }])
+}
+
+// Lines are separated by semicolons, to keep each case short.
+fn mistake_in(text: Str) -> Text {
+  _ = read_files(text.replace(";", "\n")) catch e { return "{e.location}: {e.message}" }
+  "no mistake"
+}
+
+fn mistake_in_steps(steps: Str) -> Text {
+  mistake_in("mission m; launch base parcels 1; {steps}; land base; end")
+}
+
+test "a mission uses the places of an earlier file" {
+  program = read_files(
+    "mission ferry\nlaunch base parcels 2\nspeed 20\nfly ridge\nlights on\nland strip\nend"
+  )
+  expect program.sites == [place("base", 0, 0, 1500), place("strip", 5, 6, 7)]
+  expect program.mission == Mission {
+    name: "ferry",
+    launch: program.sites[0],
+    parcels: 2,
+    steps: [:set(:speed(20)), :fly(place("ridge", -40, 9000, 1900)), :set(:lights(:on))],
+    landing: program.sites[1],
+  }
+}
+
+test "mistakes in places" {
+  expect mistake_in("point base 1 2 3") == "m:1: there's already a place named `base`"
+  expect mistake_in("point a 1 2") == "m:1: expected `point NAME EAST NORTH ALTITUDE`"
+  expect mistake_in("site a 29.75 2 3")
+    == "m:1: east has to be a whole number from -10000000 to 10000000, not `29.75`"
+  expect mistake_in("site a 1 2 20001")
+    == "m:1: altitude has to be a whole number from -20000 to 20000, not `20001`"
+  expect mistake_in_steps("fly rigde") == "m:3: no place named `rigde` has been defined yet"
+}
+
+test "there's one mission, from a site to a site" {
+  expect mistake_in("") == "network, m: there's no `mission`"
+  expect mistake_in("mission m; launch base parcels 1; land base") == "m:1: this has no `end`"
+  expect mistake_in("mission m; end") == "m:1: a mission needs a `launch` and a `land`"
+  expect mistake_in("mission m; launch base; land base; end")
+    == "m:2: a mission begins with `launch SITE parcels COUNT`"
+  expect mistake_in("mission m; launch base parcels 1; fly base; end")
+    == "m:3: a mission ends with `land SITE`"
+  expect mistake_in("mission m; launch base parcels 1; land ridge; end")
+    == "m:3: `ridge` is a point, and not a landing site"
+  expect mistake_in_steps("land base; end; mission n") == "m:5: there can be only one mission"
+  expect mistake_in_steps("land strip").starts_with("m:3: `land` can't be used here")
+}
