@@ -1,0 +1,24 @@
+// Joins the passes that stand between an expanded mission and its list.
+import ./plan { Conditions, Plan, start_of }
+import ./route { Route, moves }
+import ./shorten { is_same_flight, shorten }
+
+// `route` is the shortened one, and `plan` has a row for each of its entries.
+pub data Compiled { route: Route, plan: Plan }
+
+// The list is shortened first, so that the fallbacks are for the legs that are really flown.
+pub fn compile(day: Conditions, full: Route) -> Compiled {
+  spec start = start_of(full, day.aircraft)
+  claim if succeeds {
+    result.route.launch == full.launch and result.route.parcels == full.parcels
+  }
+
+  claim if succeeds {
+    is_same_flight(moves(start, full.entries), moves(start, result.route.entries))
+  }
+
+  claim if succeeds { day.is_safe_plan(result.plan, result.route) }
+
+  route = Route { ..full, entries: shorten(start_of(full, day.aircraft), full.entries) }
+  Compiled { plan: day.plan(route), route }
+}
