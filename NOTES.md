@@ -17,3 +17,6 @@ SPEC.md is a short brief, so each of these was decided here. The owner should co
 4. The list never promises more energy than the table allows.
 5. A list is never longer than the aircraft accepts.
 6. A mission that breaks one of these is refused, and no part of its list is written.
+
+## Other rules
+- A mission is refused if it expands to more than a million entries before it's shortened, or nests corridors more than 100 deep. Otherwise a few lines could exhaust memory.

@@ -1,18 +1,69 @@
 // Turns a mission's steps into entries, without trying to keep the list short.
-import ./mission { Program }
-import ./route { Entry, Route }
+import ./mission { Part, Program, Step }
+import ./route { Entry, Place, Route, Settings }
 
-pub fn expand(program: Program) -> Route {
+// A few lines of nested corridors can stand for more entries than memory holds.
+pub const max_size = 1_000_000
+pub const max_nesting = 100
+
+pub type Problem = too_large | too_deep
+
+type Expander {
+  parts: [Part],
+  settings: Settings,  // Those in force after the last entry.
+  entries: List<Entry> = [],
+}
+
+pub fn expand(program: Program, defaults: Settings) -> Route {
   mission = program.mission
-  var entries = List<Entry>()
-  for step in mission.steps {
+  var expander = Expander { parts: program.parts, settings: defaults }
+  expander.add_steps(mission.steps, depth: 0)
+  expander.add(:fly(mission.landing))
+  expander.add(:act(:land))
+  Route { launch: mission.launch, parcels: mission.parcels, entries: expander.entries }
+}
+
+fn Expander.add(edit self, take entry: Entry) {
+  if 1 + @entries.size >= max_size { fail Problem.too_large }
+  if entry is :set(change) { @settings = @settings.after(change) }
+  @entries.push(entry)
+}
+
+fn Expander.change_to(edit self, wanted: Settings) {
+  for change in @settings.changes_to(wanted) { @add(:set(change)) }
+}
+
+fn Expander.add_steps(edit self, steps: [Step], depth: Int) {
+  if depth > max_nesting { fail Problem.too_deep }
+  for step in steps {
     match step {
-      :fly(place) => entries.push(:fly(place))
-      :set(change) => entries.push(:set(change))
+      :fly(place) => @add(:fly(place))
+      :set(change) => @add(:set(change))
+      :follow(corridor, is_reversed) => {
+        (first, outer) = (@entries.size, @settings)
+        @add_steps(@parts[corridor].steps, depth + 1)
+        if is_reversed { @reverse_from(first, outer) }
+        @change_to(outer)
+      }
+    }
+  }
+}
+
+// Reverses the points from `first` on. The stretch between any two of them keeps its settings, and
+// so does the leg that joins the corridor.
+fn Expander.reverse_from(edit self, first: Size, before: Settings) {
+  var legs = List<(Place, Settings)>(), settings = before
+  for entry in take @entries.split_off(first) {
+    match take entry {
+      :fly(place) => legs.push((place, settings))
+      :set(change) => settings = settings.after(change)
+      :act(_) => panic("a corridor has no drop or landing")
     }
   }
 
-  entries.push(:fly(mission.landing))
-  entries.push(:act(:land))
-  Route { launch: mission.launch, parcels: mission.parcels, entries }
+  @settings = before
+  for at in reverse 0..legs.size {
+    @change_to(legs[(at + 1) % legs.size].1)
+    @add(:fly(legs[at].0))
+  }
 }

@@ -7,7 +7,7 @@ import ./compile { compile }
 import ./expand { expand }
 import ./mission_file { read_program }
 import ./plan { Conditions }
-import ./report { plan_text, refusal_text }
+import ./report { plan_text, problem_text, refusal_text }
 import ./source { Mistake, Source }
 import ./wind { Wind }
 
@@ -39,7 +39,10 @@ fn review_text(options: Options) -> Text {
   aircraft = read_aircraft(read_source(options.aircraft))
   program = read_program(options.files.map(file => read_source(file)))
   day = Conditions { aircraft, wind, sites: program.sites }
-  full = expand(program)
+  full = expand(program, aircraft.defaults) catch problem {
+    fail Refused { message: problem_text(problem) }
+  }
+
   compiled = compile(day, full) catch refusal {
     fail Refused { message: refusal_text(refusal, day) }
   }

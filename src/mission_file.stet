@@ -1,19 +1,28 @@
 // Reads the files that describe places and a mission. A name has to be defined before it's used.
-import ./mission { Mission, Program, Step }
+import ./mission { Mission, Part, Program, Step }
 import ./route { Place, Position, max_altitude, max_coordinate }
 import ./source { Line, Mistake, Source }
 
 const top_forms: List<Text> = [
   "site NAME EAST NORTH ALTITUDE",
   "point NAME EAST NORTH ALTITUDE",
+  "corridor NAME",
   "mission NAME",
 ]
 
-const mission_forms: List<Text> = ["fly PLACE", "speed SPEED", "lights on|off"]
+const mission_forms: List<Text> = [
+  "fly PLACE",
+  "follow CORRIDOR",
+  "follow CORRIDOR reversed",
+  "speed SPEED",
+  "lights on|off",
+]
 
 type Reader {
   places: Map<Text, Place> = Map(),
   site_names: Set<Text> = Set(),
+  parts: List<Part> = [],
+  part_numbers: Map<Text, Size> = Map(),
   mission: Mission? = none,
 }
 
@@ -25,7 +34,11 @@ pub fn read_program(sources: [Source]) -> Program {
     message: "there's no `mission`",
   }
 
-  Program { sites: reader.site_names.map(name => reader.places[name]), mission }
+  Program {
+    sites: reader.site_names.map(name => reader.places[name]),
+    parts: reader.parts,
+    mission,
+  }
 }
 
 fn Reader.read_file(edit self, lines: [Line]) {
@@ -40,6 +53,7 @@ fn Reader.read_file(edit self, lines: [Line]) {
         @add_place(line, name, read_position(line, east, north, altitude))
         @site_names.add(name)
       }
+      ["corridor", name] => @add_part(line, name, take_body(line, lines, edit at))
       ["mission", name] => {
         if @mission is not none { fail line.mistake("there can be only one mission") }
         @mission = @read_mission(line, name, take_body(line, lines, edit at))
@@ -84,6 +98,21 @@ fn Reader.site(self, line: Line, name: Str) -> Place {
   place
 }
 
+fn Reader.add_part(edit self, header: Line, name: Str, body: [Line]) {
+  if @part_numbers.has(name) {
+    fail header.mistake("there's already a corridor named `{name}`")
+  }
+
+  steps = body.map(line => @read_step(line))
+  if steps.all(step => step is :set(_)) { fail header.mistake("this has no points") }
+  @part_numbers[name] = @parts.size
+  @parts.push(Part { name, steps })
+}
+
+fn Reader.part(self, line: Line, name: Str) -> Size {
+  @part_numbers.get(name) else fail line.mistake("no corridor named `{name}` has been defined yet")
+}
+
 fn Reader.read_mission(self, header: Line, name: Str, body: [Line]) -> Mission {
   if body.size < 2 {
     fail header.mistake("a mission needs a `launch` and a `land`")
@@ -105,6 +134,8 @@ fn Reader.read_mission(self, header: Line, name: Str, body: [Line]) -> Mission {
 fn Reader.read_step(self, line: Line) -> Step {
   match line.words {
     ["fly", place] => :fly(@place(line, place))
+    ["follow", name] => :follow(@part(line, name), false)
+    ["follow", name, "reversed"] => :follow(@part(line, name), true)
     ["speed", speed] => :set(:speed(line.airspeed(speed)))
     ["lights", lights] => :set(:lights(line.lights(lights)))
     else => fail line.unexpected(mission_forms)

@@ -53,3 +53,13 @@ test "there's one mission, from a site to a site" {
   expect mistake_in_steps("land base; end; mission n") == "m:5: there can be only one mission"
   expect mistake_in_steps("land strip").starts_with("m:3: `land` can't be used here")
 }
+
+test "mistakes in corridors" {
+  expect mistake_in("corridor c; follow c; end")
+    == "m:2: no corridor named `c` has been defined yet"
+  expect mistake_in("corridor c; speed 20; end") == "m:1: this has no points"
+  expect mistake_in("corridor c; fly base; end; corridor c; fly base; end")
+    == "m:4: there's already a corridor named `c`"
+  expect mistake_in_steps("follow c backward")
+    == "m:3: expected `follow CORRIDOR` or `follow CORRIDOR reversed`"
+}

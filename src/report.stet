@@ -2,6 +2,7 @@
 import printf
 import unicode { Align }
 import ./aircraft { Aircraft, watt_hour }
+import ./expand { Problem, max_nesting, max_size }
 import ./plan { Conditions, Plan, Reason, Refusal }
 import ./route { Entry, Position }
 import ./wind { Tenths, Wind }
@@ -116,6 +117,13 @@ pub fn refusal_text(refusal: Refusal, day: Conditions) -> Text {
     :at_launch(reserve) => "the launch ends {shortfall_text(reserve, day.aircraft)}"
     :at_entry(number, entry, reason) =>
       "entry {number} ({entry_text(entry)}): {reason_text(reason, day)}"
+  }
+}
+
+pub fn problem_text(problem: Problem) -> Text {
+  match problem {
+    :too_large => "the mission expands to more than {max_size.with_commas()} entries"
+    :too_deep => "corridors are nested more than {max_nesting} deep"
   }
 }
 

@@ -1,0 +1,81 @@
+import ./mission_file { read_program }
+import ./source { Source }
+
+const network =
+  "site base 0 0 1500; point a 0 1000 1600; point b 500 2000 1600; point c 0 3000 1700"
+
+// Lines are separated by semicolons, to keep each case short.
+fn route_of(parts: Str, steps: Str) -> Route {
+  text = "{network}; {parts}; mission m; launch base parcels 1; {steps}; land base; end"
+  program = read_program([Source { name: "m", text: text.replace(";", "\n") }])
+  expand(program, Settings { speed: 25, lights: :off })
+}
+
+// Names each point with the speed of the leg to it, and a star if its lights are on.
+fn legs(parts: Str, steps: Str) -> List<Text> {
+  var speed = 25, star = "", names = List<Text>()
+  for entry in route_of(parts, steps).entries {
+    match entry {
+      :set(:speed(next)) => speed = next
+      :set(:lights(lights)) => star = if lights is :on { "*" } else { "" }
+      :fly(place) => names.push("{place.name} {speed}{star}")
+      :act(action) => names.push(action.name)
+    }
+  }
+
+  names
+}
+
+const valley = "corridor valley; fly a; speed 20; fly b; lights on; fly c; end"
+
+test "a corridor starts with its user's settings, and puts them back" {
+  expect legs(valley, "speed 30; follow valley") == ["a 30", "b 20", "c 20*", "base 30", "land"]
+}
+
+test "a reversed corridor keeps the settings between its points" {
+  expect legs(valley, "speed 30; follow valley reversed")
+    == ["c 30", "b 20*", "a 20", "base 30", "land"]
+}
+
+test "corridors nest, and reversing twice gives the original" {
+  parts = "{valley}; corridor back; follow valley reversed; end"
+  expect legs(parts, "follow back reversed") == legs(parts, "follow valley")
+}
+
+table CorridorLine | text: Str {
+  a                | "fly a"
+  b                | "fly b"
+  slow             | "speed 20"
+  fast             | "speed 30"
+  lit              | "lights on"
+  forward          | "follow valley"
+  backward         | "follow valley reversed"
+}
+
+test "any corridor has the same stretches in both directions" (lines: List<CorridorLine>) {
+  parts = "{valley}; corridor any; fly c; {lines.map(line => line.text).join(";")}; end"
+  out = legs(parts, "follow any").map(leg => leg.words().map(word => "{word}"))
+  back = legs(parts, "follow any reversed").map(leg => leg.words().map(word => "{word}"))
+  points = out.size - 2
+  expect back.size == out.size and back[points..] == out[points..]
+  for at in 0..points { expect back[at][0] == out[points - 1 - at][0] }
+  expect back[0][1] == out[0][1]
+  for at in 1..points { expect back[at][1] == out[points - at][1] }
+}
+
+// Each corridor follows the one before it `times` times.
+fn nested(depth: Int, times: Int) -> Text {
+  var parts = "corridor c1; fly a; end"
+  for level in 2..=depth {
+    parts.add("; corridor c{level}; {"follow c{level - 1};".repeat(times)} end")
+  }
+
+  parts
+}
+
+test "a mission that would exhaust memory is refused" {
+  set_time_limit(120s)
+  expect route_of(nested(100, 1), "follow c100").entries.size == 3
+  expect route_of(nested(101, 1), "follow c101") fails Problem.too_deep
+  expect route_of(nested(60, 2), "follow c60") fails Problem.too_large
+}
