@@ -1,22 +1,22 @@
 // Turns a mission's steps into entries, without trying to keep the list short.
-import ./mission { Part, Program, Step }
-import ./route { Entry, Place, Route, Settings }
+import ./mission { Library, LocalStep, Offset, Program, Step }
+import ./route { Altitude, Coordinate, Entry, Place, Position, Route, Settings }
 
-// A few lines of nested corridors can stand for more entries than memory holds.
+// A few lines of nested corridors or laps can stand for more entries than memory holds.
 pub const max_size = 1_000_000
 pub const max_nesting = 100
 
-pub type Problem = too_large | too_deep
+pub type Problem = too_large | too_deep | off_the_map(point: Text)
 
 type Expander {
-  parts: [Part],
+  library: read Library,
   settings: Settings,  // Those in force after the last entry.
   entries: List<Entry> = [],
 }
 
 pub fn expand(program: Program, defaults: Settings) -> Route {
   mission = program.mission
-  var expander = Expander { parts: program.parts, settings: defaults }
+  var expander = Expander { library: program.library, settings: defaults }
   expander.add_steps(mission.steps, depth: 0)
   expander.add(:fly(mission.landing))
   expander.add(:act(:land))
@@ -41,11 +41,56 @@ fn Expander.add_steps(edit self, steps: [Step], depth: Int) {
       :set(change) => @add(:set(change))
       :follow(corridor, is_reversed) => {
         (first, outer) = (@entries.size, @settings)
-        @add_steps(@parts[corridor].steps, depth + 1)
+        @add_steps(@library.corridors[corridor].steps, depth + 1)
         if is_reversed { @reverse_from(first, outer) }
         @change_to(outer)
       }
+      :hold(pattern, place, laps) => {
+        outer = @settings
+        lap = entries_at(place, pattern, @library.patterns[pattern].steps)
+        first_point = lap.first_where(entry => entry is :fly(_)) else panic("a pattern has points")
+        for _ in 0..laps {
+          for entry in lap { @add(entry) }
+          @add(first_point)
+          @change_to(outer)
+        }
+      }
+      :deliver(approach, place) => {
+        outer = @settings
+        for entry in entries_at(place, approach, @library.approaches[approach].steps) {
+          @add(entry)
+        }
+
+        @change_to(outer)
+      }
     }
+  }
+}
+
+// Sets a pattern or an approach down at a place. Its points get names such as ridge/racetrack/2.
+fn entries_at(place: Place, part: Str, steps: [LocalStep]) -> List<Entry> {
+  var entries = List<Entry>(), points = 0
+  for step in steps {
+    match step {
+      :set(change) => entries.push(:set(change))
+      :drop => entries.push(:act(:drop))
+      :offset(offset) => {
+        points += 1
+        name = "{place.name}/{part}/{points}"
+        position = shifted(place.position, offset) else fail Problem.off_the_map(name)
+        entries.push(:fly(Place { name, position }))
+      }
+    }
+  }
+
+  entries
+}
+
+fn shifted(position: Position, offset: Offset) -> Position? {
+  Position {
+    east: try Coordinate.of(position.east + offset.east),
+    north: try Coordinate.of(position.north + offset.north),
+    altitude: try Altitude.of(position.altitude + offset.up),
   }
 }
 

@@ -79,3 +79,29 @@ test "a mission that would exhaust memory is refused" {
   expect route_of(nested(101, 1), "follow c101") fails Problem.too_deep
   expect route_of(nested(60, 2), "follow c60") fails Problem.too_large
 }
+
+const ring = "pattern ring; offset 100 0 0; speed 20; offset 0 100 0; end"
+
+test "each lap of a hold closes at its first point, and has the same settings" {
+  lap: List<Text> = ["a/ring/1 25", "a/ring/2 20", "a/ring/1 20"]
+  expect legs(ring, "hold ring at a laps 2") == lap + lap + ["base 25", "land"]
+}
+
+test "an approach is measured from the place that it delivers to" {
+  pass = "approach pass; lights on; offset -300 40 60; speed 20; offset 1 2 30; drop; end"
+  expect legs(pass, "deliver pass at b")
+    == ["b/pass/1 25*", "b/pass/2 20*", "drop", "base 25", "land"]
+  expect route_of(pass, "deliver pass at b").entries[1] == :fly(Place {
+    name: "b/pass/1",
+    position: Position { east: 200, north: 2040, altitude: 1660 },
+  })
+}
+
+test "endless laps, and points off the map, are refused" {
+  set_time_limit(120s)
+  expect route_of(ring, "hold ring at a laps 9223372036854775807") fails Problem.too_large
+  expect route_of(
+    "{ring}; point edge 10000000 0 0",
+    "hold ring at edge laps 1",
+  ) fails Problem.off_the_map("edge/ring/1")
+}

@@ -1,14 +1,29 @@
-// A mission as its planner wrote it, with every name looked up.
-import ./route { Change, Place }
+// A mission as its planner wrote it. Every name in it is defined.
+import ./route { Altitude, Change, Coordinate, Place }
 
-// A step names a part by its position in `Program.parts`. A part can only name earlier ones, so
-// none contains itself.
-pub type Step = fly(Place) | set(Change) | follow(corridor: Size, is_reversed: Bool)
+// A step of a mission or a corridor. A corridor only follows earlier ones, so none contains itself.
+pub type Step =
+  | fly(Place)
+  | set(Change)
+  | follow(corridor: Text, is_reversed: Bool)
+  | hold(pattern: Text, at: Place, laps: Int)
+  | deliver(approach: Text, at: Place)
+
+// A step of a holding pattern or an approach. Its points are measured from the place where it's
+// used, so that one shape serves many places.
+pub type LocalStep = offset(Offset) | set(Change) | drop
+pub data Offset { east: Coordinate, north: Coordinate, up: Altitude }
 
 // Steps that are written once, and used by name.
-pub data Part { name: Text, steps: List<Step> }
+pub data Part<S> { steps: List<S> }
+
+pub data Library {
+  corridors: Map<Text, Part<Step>> = Map(),
+  patterns: Map<Text, Part<LocalStep>> = Map(),
+  approaches: Map<Text, Part<LocalStep>> = Map(),
+}
 
 pub data Mission { name: Text, launch: Place, parcels: Int, steps: List<Step>, landing: Place }
 
 // All that the mission's files say.
-pub data Program { sites: List<Place>, parts: List<Part>, mission: Mission }
+pub data Program { sites: List<Place>, library: Library, mission: Mission }

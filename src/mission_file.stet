@@ -1,28 +1,27 @@
 // Reads the files that describe places and a mission. A name has to be defined before it's used.
-import ./mission { Mission, Part, Program, Step }
-import ./route { Place, Position, max_altitude, max_coordinate }
+import ./mission { Library, LocalStep, Mission, Offset, Part, Program, Step }
+import ./route { Change, Place, Position, max_altitude, max_coordinate }
 import ./source { Line, Mistake, Source }
 
 const top_forms: List<Text> = [
   "site NAME EAST NORTH ALTITUDE",
   "point NAME EAST NORTH ALTITUDE",
   "corridor NAME",
+  "pattern NAME",
+  "approach NAME",
   "mission NAME",
 ]
 
-const mission_forms: List<Text> = [
-  "fly PLACE",
-  "follow CORRIDOR",
-  "follow CORRIDOR reversed",
-  "speed SPEED",
-  "lights on|off",
-]
+const setting_forms: List<Text> = ["speed SPEED", "lights on|off"]
+const corridor_forms: List<Text> = ["fly PLACE", "follow CORRIDOR", "follow CORRIDOR reversed"]
+const mission_forms: List<Text> = ["hold PATTERN at PLACE laps COUNT", "deliver APPROACH at PLACE"]
+const pattern_forms: List<Text> = ["offset EAST NORTH UP"]
+const approach_forms: List<Text> = ["offset EAST NORTH UP", "drop"]
 
 type Reader {
   places: Map<Text, Place> = Map(),
   site_names: Set<Text> = Set(),
-  parts: List<Part> = [],
-  part_numbers: Map<Text, Size> = Map(),
+  library: Library = Library {},
   mission: Mission? = none,
 }
 
@@ -36,7 +35,7 @@ pub fn read_program(sources: [Source]) -> Program {
 
   Program {
     sites: reader.site_names.map(name => reader.places[name]),
-    parts: reader.parts,
+    library: reader.library,
     mission,
   }
 }
@@ -53,7 +52,18 @@ fn Reader.read_file(edit self, lines: [Line]) {
         @add_place(line, name, read_position(line, east, north, altitude))
         @site_names.add(name)
       }
-      ["corridor", name] => @add_part(line, name, take_body(line, lines, edit at))
+      ["corridor", name] => {
+        corridor = Part { steps: @read_corridor(line, take_body(line, lines, edit at)) }
+        add_part(edit @library.corridors, line, name, corridor)
+      }
+      ["pattern", name] => {
+        pattern = Part { steps: read_pattern(line, take_body(line, lines, edit at)) }
+        add_part(edit @library.patterns, line, name, pattern)
+      }
+      ["approach", name] => {
+        approach = Part { steps: read_approach(line, take_body(line, lines, edit at)) }
+        add_part(edit @library.approaches, line, name, approach)
+      }
       ["mission", name] => {
         if @mission is not none { fail line.mistake("there can be only one mission") }
         @mission = @read_mission(line, name, take_body(line, lines, edit at))
@@ -98,19 +108,54 @@ fn Reader.site(self, line: Line, name: Str) -> Place {
   place
 }
 
-fn Reader.add_part(edit self, header: Line, name: Str, body: [Line]) {
-  if @part_numbers.has(name) {
-    fail header.mistake("there's already a corridor named `{name}`")
+fn add_part<S>(edit parts: Map<Text, Part<S>>, header: Line, name: Str, take part: Part<S>) {
+  if parts.has(name) {
+    fail header.mistake("the {header.words[0]} `{name}` is already defined")
   }
 
-  steps = body.map(line => @read_step(line))
-  if steps.all(step => step is :set(_)) { fail header.mistake("this has no points") }
-  @part_numbers[name] = @parts.size
-  @parts.push(Part { name, steps })
+  parts[name] = part
 }
 
-fn Reader.part(self, line: Line, name: Str) -> Size {
-  @part_numbers.get(name) else fail line.mistake("no corridor named `{name}` has been defined yet")
+fn defined_name<S>(parts: Map<Text, Part<S>>, line: Line, kind: Str, name: Str) -> Text {
+  if not parts.has(name) {
+    fail line.mistake("no {kind} named `{name}` has been defined yet")
+  }
+
+  name
+}
+
+fn Reader.read_corridor(self, header: Line, body: [Line]) -> List<Step> {
+  steps = body.map(line => @read_corridor_step(line, corridor_forms))
+  if steps.all(step => step is :set(_)) { fail header.mistake("this has no points") }
+  steps
+}
+
+fn read_pattern(header: Line, body: [Line]) -> List<LocalStep> {
+  steps = body.map(line => read_local_step(line, pattern_forms))
+  if steps.count(step => step is :offset(_)) < 2 {
+    fail header.mistake("a pattern needs at least two points")
+  }
+
+  steps
+}
+
+fn read_approach(header: Line, body: [Line]) -> List<LocalStep> {
+  steps = body.map(line => if line.words is ["drop"] {
+    LocalStep.drop
+  } else {
+    read_local_step(line, approach_forms)
+  })
+
+  if steps.count(step => step is :drop) != 1 {
+    fail header.mistake("an approach needs exactly one `drop`")
+  }
+
+  // Without a point first, the parcel would fall wherever the aircraft happened to be.
+  if steps.first_where(step => step is not :set(_)) is some(:drop) {
+    fail header.mistake("an approach needs a point before its `drop`")
+  }
+
+  steps
 }
 
 fn Reader.read_mission(self, header: Line, name: Str, body: [Line]) -> Mission {
@@ -122,22 +167,54 @@ fn Reader.read_mission(self, header: Line, name: Str, body: [Line]) -> Mission {
   ["launch", launch, "parcels", parcels] =
     first.words else fail first.mistake("a mission begins with `launch SITE parcels COUNT`")
   ["land", landing] = last.words else fail last.mistake("a mission ends with `land SITE`")
-  Mission {
+  mission = Mission {
     name,
     launch: @site(first, launch),
     parcels: first.count(parcels, "`parcels`", 0),
-    steps: body[1..body.size - 1].map(line => @read_step(line)),
+    steps: body[1..body.size - 1].map(line => @read_mission_step(line)),
     landing: @site(last, landing),
+  }
+
+  deliveries = mission.steps.count(step => step is :deliver(_, _))
+  if deliveries > mission.parcels {
+    fail first.mistake("too few parcels for {deliveries.with_noun("delivery", "deliveries")}")
+  }
+
+  mission
+}
+
+fn Reader.read_mission_step(self, line: Line) -> Step {
+  match line.words {
+    ["hold", name, "at", place, "laps", laps] => {
+      pattern = defined_name(@library.patterns, line, "pattern", name)
+      :hold(pattern, @place(line, place), line.count(laps, "`laps`", 1))
+    }
+    ["deliver", name, "at", place] =>
+      :deliver(defined_name(@library.approaches, line, "approach", name), @place(line, place))
+    else => @read_corridor_step(line, corridor_forms + mission_forms)
   }
 }
 
-fn Reader.read_step(self, line: Line) -> Step {
+fn Reader.read_corridor_step(self, line: Line, forms: [Text]) -> Step {
   match line.words {
     ["fly", place] => :fly(@place(line, place))
-    ["follow", name] => :follow(@part(line, name), false)
-    ["follow", name, "reversed"] => :follow(@part(line, name), true)
-    ["speed", speed] => :set(:speed(line.airspeed(speed)))
-    ["lights", lights] => :set(:lights(line.lights(lights)))
-    else => fail line.unexpected(mission_forms)
+    ["follow", name] | ["follow", name, "reversed"] =>
+      :follow(defined_name(@library.corridors, line, "corridor", name), line.words.size == 3)
+    else => :set(read_change(line, forms))
+  }
+}
+
+fn read_local_step(line: Line, forms: [Text]) -> LocalStep {
+  ["offset", east, north, up] = line.words else return :set(read_change(line, forms))
+  shift = read_position(line, east, north, up)
+  :offset(Offset { east: shift.east, north: shift.north, up: shift.altitude })
+}
+
+// Any block can change a setting. `forms` are the other lines that this one could have been.
+fn read_change(line: Line, forms: [Text]) -> Change {
+  match line.words {
+    ["speed", speed] => :speed(line.airspeed(speed))
+    ["lights", lights] => :lights(line.lights(lights))
+    else => fail line.unexpected(forms + setting_forms)
   }
 }

@@ -59,7 +59,31 @@ test "mistakes in corridors" {
     == "m:2: no corridor named `c` has been defined yet"
   expect mistake_in("corridor c; speed 20; end") == "m:1: this has no points"
   expect mistake_in("corridor c; fly base; end; corridor c; fly base; end")
-    == "m:4: there's already a corridor named `c`"
+    == "m:4: the corridor `c` is already defined"
   expect mistake_in_steps("follow c backward")
     == "m:3: expected `follow CORRIDOR` or `follow CORRIDOR reversed`"
+}
+
+test "mistakes in patterns and approaches" {
+  expect mistake_in("pattern p; offset 0 0 0; end") == "m:1: a pattern needs at least two points"
+  expect mistake_in("pattern p; drop; end")
+    == "m:2: `drop` can't be used here; expected one of: offset, speed, lights"
+  expect mistake_in("approach a; fly ridge; end").starts_with("m:2: `fly` can't be used here")
+  expect mistake_in("approach a; offset 0 0 9; {each("", "drop; drop")}; end")
+    == "m:1: an approach needs exactly one `drop`"
+  expect mistake_in("approach a; speed 20; drop; offset 0 0 9; end")
+    == "m:1: an approach needs a point before its `drop`"
+}
+
+test "mistakes in holds and deliveries" {
+  parts = "pattern p; offset 0 0 0; offset 1 0 0; end; approach a; offset 0 0 9; drop; end"
+  start = "{parts}; mission m; launch base parcels 1"
+  expect mistake_in("{start}; hold p at ridge laps 0; land base; end")
+    == "m:11: `laps` has to be a whole number of at least 1, not `0`"
+  expect mistake_in("{start}; deliver p at ridge; land base; end")
+    == "m:11: no approach named `p` has been defined yet"
+  expect mistake_in("{start}; deliver a at ridge; deliver a at strip; land base; end")
+    == "m:10: too few parcels for 2 deliveries"
+  expect mistake_in("{parts}; corridor c; deliver a at ridge; end")
+    .starts_with("m:10: `deliver` can't be used here")
 }

@@ -124,6 +124,7 @@ pub fn problem_text(problem: Problem) -> Text {
   match problem {
     :too_large => "the mission expands to more than {max_size.with_commas()} entries"
     :too_deep => "corridors are nested more than {max_nesting} deep"
+    :off_the_map(point) => "{point} is outside the range of coordinates"
   }
 }
 
