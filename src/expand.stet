@@ -1,26 +1,40 @@
 // Turns a mission's steps into entries, without trying to keep the list short.
-import ./mission { Library, LocalStep, Offset, Program, Step }
+import ./mission { Library, LocalStep, Offset, Part, Program, Step }
 import ./route { Altitude, Coordinate, Entry, Place, Position, Route, Settings }
+import ./wind { Wind }
 
 // A few lines of nested corridors or laps can stand for more entries than memory holds.
 pub const max_size = 1_000_000
 pub const max_nesting = 100
 
-pub type Problem = too_large | too_deep | off_the_map(point: Text)
+pub type Problem = too_large | too_deep | off_the_map(point: Text) | no_choice(part: Text)
+
+// `choices` says which `when` was taken in each part that has some, for the reviewer.
+pub data Expansion { route: Route, choices: List<Text> }
 
 type Expander {
-  library: read Library,
+  wind: Wind,
   settings: Settings,  // Those in force after the last entry.
   entries: List<Entry> = [],
+  choices: Set<Text> = Set(),
 }
 
-pub fn expand(program: Program, defaults: Settings) -> Route {
+pub fn expand(program: Program, defaults: Settings, wind: Wind) -> Expansion {
   mission = program.mission
-  var expander = Expander { library: program.library, settings: defaults }
-  expander.add_steps(mission.steps, depth: 0)
+  var expander = Expander { wind, settings: defaults }
+  expander.add_steps(program.library, mission.steps, depth: 0)
   expander.add(:fly(mission.landing))
   expander.add(:act(:land))
-  Route { launch: mission.launch, parcels: mission.parcels, entries: expander.entries }
+  route = Route { launch: mission.launch, parcels: mission.parcels, entries: expander.entries }
+  Expansion { route, choices: expander.choices.keys() }
+}
+
+// Returns the steps that a part has for the day's wind.
+fn Expander.choose<S: Copy>(edit self, title: Str, part: Part<S>) -> List<S> {
+  choice =
+    part.choices.first_where(choice => choice.winds.has(@wind)) else fail Problem.no_choice(title)
+  if choice.heading is some(heading) { @choices.add("{title}: {heading}") }
+  choice.steps
 }
 
 fn Expander.add(edit self, take entry: Entry) {
@@ -33,7 +47,7 @@ fn Expander.change_to(edit self, wanted: Settings) {
   for change in @settings.changes_to(wanted) { @add(:set(change)) }
 }
 
-fn Expander.add_steps(edit self, steps: [Step], depth: Int) {
+fn Expander.add_steps(edit self, library: Library, steps: [Step], depth: Int) {
   if depth > max_nesting { fail Problem.too_deep }
   for step in steps {
     match step {
@@ -41,13 +55,14 @@ fn Expander.add_steps(edit self, steps: [Step], depth: Int) {
       :set(change) => @add(:set(change))
       :follow(corridor, is_reversed) => {
         (first, outer) = (@entries.size, @settings)
-        @add_steps(@library.corridors[corridor].steps, depth + 1)
+        inner = @choose("corridor {corridor}", library.corridors[corridor])
+        @add_steps(library, inner, depth + 1)
         if is_reversed { @reverse_from(first, outer) }
         @change_to(outer)
       }
       :hold(pattern, place, laps) => {
         outer = @settings
-        lap = entries_at(place, pattern, @library.patterns[pattern].steps)
+        lap = entries_at(place, pattern, @choose("pattern {pattern}", library.patterns[pattern]))
         first_point = lap.first_where(entry => entry is :fly(_)) else panic("a pattern has points")
         for _ in 0..laps {
           for entry in lap { @add(entry) }
@@ -57,10 +72,8 @@ fn Expander.add_steps(edit self, steps: [Step], depth: Int) {
       }
       :deliver(approach, place) => {
         outer = @settings
-        for entry in entries_at(place, approach, @library.approaches[approach].steps) {
-          @add(entry)
-        }
-
+        pass = @choose("approach {approach}", library.approaches[approach])
+        for entry in entries_at(place, approach, pass) { @add(entry) }
         @change_to(outer)
       }
     }

@@ -5,11 +5,13 @@ const network =
   "site base 0 0 1500; point a 0 1000 1600; point b 500 2000 1600; point c 0 3000 1700"
 
 // Lines are separated by semicolons, to keep each case short.
-fn route_of(parts: Str, steps: Str) -> Route {
+fn expansion_of(parts: Str, steps: Str, wind: Wind) -> Expansion {
   text = "{network}; {parts}; mission m; launch base parcels 1; {steps}; land base; end"
   program = read_program([Source { name: "m", text: text.replace(";", "\n") }])
-  expand(program, Settings { speed: 25, lights: :off })
+  expand(program, Settings { speed: 25, lights: :off }, wind)
 }
+
+fn route_of(parts: Str, steps: Str) -> Route { expansion_of(parts, steps, Wind(0, 0)).route }
 
 // Names each point with the speed of the leg to it, and a star if its lights are on.
 fn legs(parts: Str, steps: Str) -> List<Text> {
@@ -104,4 +106,44 @@ test "endless laps, and points off the map, are refused" {
     "{ring}; point edge 10000000 0 0",
     "hold ring at edge laps 1",
   ) fails Problem.off_the_map("edge/ring/1")
+}
+
+const windy = """
+  corridor windy
+  when wind up to 2; fly a
+  when wind from 315 to 45 up to 10; fly b
+  when wind from 45 to 180; fly c
+  """
+
+fn chosen(parts: Str, wind: Wind) -> Text {
+  :fly(place) =
+    expansion_of(parts, "follow windy", wind).route.entries[0] else panic("that's a point")
+  place.name
+}
+
+test "the first choice that suits the wind is flown" {
+  expect chosen("{windy}; end", Wind(each(0, 90, 270), 2)) == "a"
+  expect chosen("{windy}; end", Wind(each(315, 360, 0, 45), 10)) == "b"
+  expect chosen("{windy}; end", Wind(each(45, 180), 10.1)) == "c"
+  expect chosen("{windy}; otherwise; fly base; end", Wind(270, 2.1)) == "base"
+}
+
+test "a part with no choice for the wind is refused, but only if it's used" {
+  expect chosen("{windy}; end", Wind(44, 10.1)) fails Problem.no_choice("corridor windy")
+  expect expansion_of("{windy}; end", "", Wind(44, 10.1)).choices.is_empty()
+}
+
+test "each choice that was made is listed once" {
+  parts = """
+    {windy}; end; {valley}
+    pattern ring; when wind up to 1; offset 0 0 0; offset 1 0 0; otherwise; offset 0 0 0; offset 2 0 0; end
+    approach pass; when wind from 0 to 90; offset 0 0 9; drop; end
+    """
+  steps =
+    "follow valley; follow windy; hold ring at a laps 2; deliver pass at a; follow windy reversed"
+  expect expansion_of(parts, steps, Wind(90, 5)).choices == [
+    "corridor windy: when wind from 45 to 180",
+    "pattern ring: otherwise",
+    "approach pass: when wind from 0 to 90",
+  ]
 }

@@ -39,15 +39,15 @@ fn review_text(options: Options) -> Text {
   aircraft = read_aircraft(read_source(options.aircraft))
   program = read_program(options.files.map(file => read_source(file)))
   day = Conditions { aircraft, wind, sites: program.sites }
-  full = expand(program, aircraft.defaults) catch problem {
-    fail Refused { message: problem_text(problem) }
+  expansion = expand(program, aircraft.defaults, wind) catch problem {
+    fail Refused { message: problem_text(problem, wind) }
   }
 
-  compiled = compile(day, full) catch refusal {
+  compiled = compile(day, expansion.route) catch refusal {
     fail Refused { message: refusal_text(refusal, day) }
   }
 
-  plan_text(program.mission.name, day, compiled.plan, 1 + full.entries.size)
+  plan_text(program.mission.name, day, expansion, compiled.plan)
 }
 
 fn complain(exit_code: u8, message: Str) -> u8 {

@@ -1,5 +1,6 @@
 // A mission as its planner wrote it. Every name in it is defined.
 import ./route { Altitude, Change, Coordinate, Place }
+import ./wind { WindRange }
 
 // A step of a mission or a corridor. A corridor only follows earlier ones, so none contains itself.
 pub type Step =
@@ -14,8 +15,11 @@ pub type Step =
 pub type LocalStep = offset(Offset) | set(Change) | drop
 pub data Offset { east: Coordinate, north: Coordinate, up: Altitude }
 
-// Steps that are written once, and used by name.
-pub data Part<S> { steps: List<S> }
+// Steps that are written once, and used by name. The first choice that suits the wind is flown.
+pub data Part<S> { choices: List<Choice<S>> }
+
+// `heading` is the `when` or `otherwise` line, if the part has any.
+pub data Choice<S> { heading: Text?, winds: WindRange, steps: List<S> }
 
 pub data Library {
   corridors: Map<Text, Part<Step>> = Map(),

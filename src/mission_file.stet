@@ -1,7 +1,8 @@
 // Reads the files that describe places and a mission. A name has to be defined before it's used.
-import ./mission { Library, LocalStep, Mission, Offset, Part, Program, Step }
+import ./mission { Choice, Library, LocalStep, Mission, Offset, Part, Program, Step }
 import ./route { Change, Place, Position, max_altitude, max_coordinate }
 import ./source { Line, Mistake, Source }
+import ./wind { Tenths, WindRange, WindSpeed }
 
 const top_forms: List<Text> = [
   "site NAME EAST NORTH ALTITUDE",
@@ -17,6 +18,13 @@ const corridor_forms: List<Text> = ["fly PLACE", "follow CORRIDOR", "follow CORR
 const mission_forms: List<Text> = ["hold PATTERN at PLACE laps COUNT", "deliver APPROACH at PLACE"]
 const pattern_forms: List<Text> = ["offset EAST NORTH UP"]
 const approach_forms: List<Text> = ["offset EAST NORTH UP", "drop"]
+
+const when_forms: List<Text> = [
+  "when wind from DEGREES to DEGREES",
+  "when wind up to SPEED",
+  "when wind from DEGREES to DEGREES up to SPEED",
+  "otherwise",
+]
 
 type Reader {
   places: Map<Text, Place> = Map(),
@@ -53,15 +61,19 @@ fn Reader.read_file(edit self, lines: [Line]) {
         @site_names.add(name)
       }
       ["corridor", name] => {
-        corridor = Part { steps: @read_corridor(line, take_body(line, lines, edit at)) }
+        corridor = read_part(
+          line,
+          take_body(line, lines, edit at),
+          (header, body) => @read_corridor(header, body),
+        )
         add_part(edit @library.corridors, line, name, corridor)
       }
       ["pattern", name] => {
-        pattern = Part { steps: read_pattern(line, take_body(line, lines, edit at)) }
+        pattern = read_part(line, take_body(line, lines, edit at), read_pattern)
         add_part(edit @library.patterns, line, name, pattern)
       }
       ["approach", name] => {
-        approach = Part { steps: read_approach(line, take_body(line, lines, edit at)) }
+        approach = read_part(line, take_body(line, lines, edit at), read_approach)
         add_part(edit @library.approaches, line, name, approach)
       }
       ["mission", name] => {
@@ -106,6 +118,69 @@ fn Reader.site(self, line: Line, name: Str) -> Place {
   }
 
   place
+}
+
+fn is_heading(line: Line) -> Bool { line.words[0] is "when" | "otherwise" }
+
+// A part is either plain steps, or choices that each begin with a heading.
+fn read_part<S>(
+  header: Line,
+  body: [Line],
+  read_steps: fn(Line, [Line]) -> List<S> fails Mistake,
+) -> Part<S> {
+  if not body.any(is_heading) {
+    return Part {
+      choices: [Choice { heading: none, winds: WindRange {}, steps: read_steps(header, body) }],
+    }
+  }
+
+  if not is_heading(body[0]) {
+    fail body[0].mistake("a step can't come before the first `when`")
+  }
+
+  var choices = List<Choice<S>>(), at = 0
+  while at < body.size {
+    (heading, rest) = (body[at], body[at + 1..])
+    size = rest.find_where(is_heading) else rest.size
+    if heading.words is ["otherwise"] and size < rest.size {
+      fail heading.mistake("`otherwise` has to be the last choice")
+    }
+
+    choices.push(Choice {
+      heading: heading.words.join(" "),
+      winds: read_winds(heading),
+      steps: read_steps(heading, rest[..size]),
+    })
+
+    at += 1 + size
+  }
+
+  Part { choices }
+}
+
+fn read_winds(line: Line) -> WindRange {
+  match line.words {
+    ["otherwise"] => WindRange {}
+    ["when", "wind", "up", "to", speed] => WindRange { max_speed: read_wind_speed(line, speed) }
+    ["when", "wind", "from", first, "to", last] => read_sector(line, first, last)
+    ["when", "wind", "from", first, "to", last, "up", "to", speed] => WindRange {
+      ..read_sector(line, first, last),
+      max_speed: read_wind_speed(line, speed),
+    }
+    else => fail line.unexpected(when_forms)
+  }
+}
+
+fn read_sector(line: Line, first: Str, last: Str) -> WindRange {
+  WindRange {
+    first: line.whole_number(first, "a bearing", 0, 360),
+    last: line.whole_number(last, "a bearing", 0, 360),
+  }
+}
+
+fn read_wind_speed(line: Line, word: Str) -> WindSpeed {
+  if Tenths.read(word) is some(number) and WindSpeed.of(number) is some(speed) { return speed }
+  fail line.mistake("a wind speed has to be from 0 to 200, with at most 1 decimal, not `{word}`")
 }
 
 fn add_part<S>(edit parts: Map<Text, Part<S>>, header: Line, name: Str, take part: Part<S>) {

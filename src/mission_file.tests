@@ -87,3 +87,18 @@ test "mistakes in holds and deliveries" {
   expect mistake_in("{parts}; corridor c; deliver a at ridge; end")
     .starts_with("m:10: `deliver` can't be used here")
 }
+
+test "mistakes in choices" {
+  expect mistake_in("corridor c; fly base; otherwise; fly base; end")
+    == "m:2: a step can't come before the first `when`"
+  expect mistake_in("corridor c; otherwise; fly base; when wind up to 2; fly base; end")
+    == "m:2: `otherwise` has to be the last choice"
+  expect mistake_in(
+    "approach a; when wind up to 2; offset 0 0 9; drop; otherwise; offset 0 0 9; end"
+  ) == "m:5: an approach needs exactly one `drop`"
+  expect mistake_in("corridor c; when wind from 0 to 361; fly base; end")
+    == "m:2: a bearing has to be a whole number from 0 to 360, not `361`"
+  expect mistake_in("corridor c; when wind up to -1; fly base; end")
+    == "m:2: a wind speed has to be from 0 to 200, with at most 1 decimal, not `-1`"
+  expect mistake_in("corridor c; when calm; fly base; end").starts_with("m:2: expected `when wind")
+}

@@ -2,7 +2,7 @@
 import printf
 import unicode { Align }
 import ./aircraft { Aircraft, watt_hour }
-import ./expand { Problem, max_nesting, max_size }
+import ./expand { Expansion, Problem, max_nesting, max_size }
 import ./plan { Conditions, Plan, Reason, Refusal }
 import ./route { Entry, Position }
 import ./wind { Tenths, Wind }
@@ -28,7 +28,7 @@ fn time_text(milliseconds: Int) -> Text {
   "{seconds / 60}:{(seconds % 60).zero_pad(2)}"
 }
 
-pub fn wind_text(wind: Wind) -> Text { "wind from {wind.from.zero_pad(3)} at {wind.speed} m/s" }
+fn wind_text(wind: Wind) -> Text { "wind from {wind.from.zero_pad(3)} at {wind.speed} m/s" }
 
 fn entry_text(entry: Entry) -> Text {
   match entry {
@@ -87,15 +87,15 @@ fn list_text(plan: Plan) -> Text {
   unicode.format_table(lines, alignments)
 }
 
-// `full_size` is the number of entries before the list was shortened.
-pub fn plan_text(name: Str, day: Conditions, plan: Plan, full_size: Int) -> Text {
-  size = 1 + plan.rows.size
-  summary: List<Text> = [
+pub fn plan_text(name: Str, day: Conditions, expansion: Expansion, plan: Plan) -> Text {
+  removed = expansion.route.entries.size - plan.rows.size
+  var summary: List<Text> = [
     "Mission {name}, {wind_text(day.wind)}",
-    "Entries: {size} of {day.aircraft.max_entries} ({full_size - size} removed)",
+    "Entries: {1 + plan.rows.size} of {day.aircraft.max_entries} ({removed} removed)",
     "Required reserve: {required_text(day.aircraft)} Wh",
   ]
 
+  for choice in expansion.choices { summary.push("Chosen for {choice}") }
   summary.map(line => printf.replace_control_chars(line)).join("\n") + "\n\n" + list_text(plan)
 }
 
@@ -120,11 +120,12 @@ pub fn refusal_text(refusal: Refusal, day: Conditions) -> Text {
   }
 }
 
-pub fn problem_text(problem: Problem) -> Text {
+pub fn problem_text(problem: Problem, wind: Wind) -> Text {
   match problem {
     :too_large => "the mission expands to more than {max_size.with_commas()} entries"
     :too_deep => "corridors are nested more than {max_nesting} deep"
     :off_the_map(point) => "{point} is outside the range of coordinates"
+    :no_choice(part) => "{part} has no choice for a {wind_text(wind)}"
   }
 }
 

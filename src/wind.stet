@@ -28,6 +28,15 @@ pub fn Wind.read(text: Str) -> Wind? {
 
 pub fn Wind.is_slower_than(self, airspeed: Airspeed) -> Bool { @speed.units < airspeed * 10 }
 
+// The winds that come from `first` clockwise to `last`, at up to `max_speed`. Each limit is
+// included.
+pub data WindRange { first: Bearing = 0, last: Bearing = 360, max_speed: WindSpeed = 200 }
+
+pub fn WindRange.has(self, wind: Wind) -> Bool {
+  width = if @first <= @last { @last - @first } else { @last + 360 - @first }
+  (wind.from - @first).floor_mod(360) <= width and wind.speed <= @max_speed
+}
+
 // Which way the air moves, in mm/s.
 type Component = Int where -200_000 <= it <= 200_000
 pub data Drift { east: Component, north: Component }

@@ -55,3 +55,15 @@ test "agrees with the navigator's wind triangle" (
   // The wind is rounded by under 1 mm/s, and the ground speed is at least 5 m/s.
   expect (F64(time) - expected).abs() <= 1.0 + expected / 5000.0
 }
+
+test "a sector holds the bearings that a clockwise walk passes" (first: Bearing, last: Bearing) {
+  var passed = Set.of([first % 360]), at = Int(first)
+  while at != last {
+    at = if at == 360 { 0 } else { at + 1 }
+    passed.add(at % 360)
+  }
+
+  for from in 0..=360 {
+    expect WindRange { first, last }.has(Wind(from, 5)) == passed.has(from % 360)
+  }
+}
