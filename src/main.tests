@@ -86,3 +86,52 @@ test "a list that can't be written exits with 3" with scenarios {
     expect process.wait_for_exit(1m) == 3
   })
 }
+
+const example_aircraft: [u8] = embed "../examples/aircraft.txt"
+const example_network: [u8] = embed "../examples/network.txt"
+const example_mission: [u8] = embed "../examples/nyanza.txt"
+const example_list: [u8] = embed "../examples/nyanza.list"
+
+fn run_example(files: [List<u8>], wind: Str) -> CommandResult {
+  for at, contents in files { write_file("{at}", contents) }
+  run_command("--aircraft 0 --wind {wind} 1 2")
+}
+
+fn example_files() -> List<List<u8>> { [example_aircraft, example_network, example_mission] }
+
+test "the example in the README" with scenarios {
+  with_tool(() => {
+    expect run_example(example_files(), "090/6.5")
+      == CommandResult { stdout: example_list.utf8_lossy() }
+    expect run_example(example_files(), "0/13")
+      == refused("approach low_pass has no choice for a wind from 000 at 13.0 m/s")
+  })
+}
+
+type FileNumber = Int where 0 <= it < 3
+type Damage = byte(u8) | digits(Int) | lost_line | cut_short
+
+test "a damaged file gives a whole list or none, and never a crash" (
+  file: FileNumber,
+  position: u16,
+  damage: Damage,
+) with scenarios {
+  var files = example_files()
+  text = files[file]
+  at = Int(position) % text.size
+  files[file] = match damage {
+    :byte(byte) => concat([text[..at], [byte], text[at + 1..]])
+    :digits(number) => concat([text[..at], "{number}", text[at..]])
+    :lost_line => concat([text[..at], text[at + text[at..].find_or_end('\n')..]])
+    :cut_short => text[..at]
+  }
+
+  with_tool(() => {
+    run = run_example(files, "090/6.5")
+    if run.exit_code == 0 {
+      expect run.stderr.is_empty() and run.stdout.lines().last()?.contains(" land ") == true
+    } else {
+      expect run.exit_code is 1 | 2 and run.stdout.is_empty() and run.stderr.lines().size == 1
+    }
+  })
+}

@@ -1,0 +1,51 @@
+#!/bin/sh
+# Runs the largest missions through the built program, $PROGRAM. It runs in an empty folder.
+set -eu
+
+cat > aircraft <<END
+entries 1000000
+battery 100000 Wh
+reserve 100 Wh
+launch 10 Wh
+landing 5 Wh
+climb loaded 0.1 empty 0.05 Wh/m
+speed 200 m/s loaded 1 empty 1 W
+default speed 200
+default lights off
+END
+
+# Writes a mission that holds for $1 laps, each of which expands to three entries.
+holding() {
+  cat <<END
+site base 0 0 0
+pattern shuttle
+  offset 0 100 0
+  offset 100 0 0
+end
+mission long
+  launch base parcels 0
+  lights on
+  hold shuttle at base laps $1
+  land base
+end
+END
+}
+
+# This expands to exactly the limit of a million entries.
+holding 333332 > mission
+"$PROGRAM" --aircraft aircraft --wind 45/10 mission > out
+grep -qF 'Entries: 666669 of 1000000 (333331 removed)' out
+tail -n 1 out | grep -q '^666669  land '
+
+holding 333333 > mission
+code=0
+"$PROGRAM" --aircraft aircraft --wind 45/10 mission > out 2> err || code=$?
+[ "$code" = 1 ]
+[ ! -s out ]
+grep -qF 'expands to more than 1,000,000 entries' err
+
+# A thousand legs, each with ten thousand sites to choose from, out to the edge of the map.
+awk 'BEGIN { for (n = 1; n <= 10000; n++) print "site s" n, n * 1000, -n * 1000, 0 }' > sites
+holding 500 > mission
+"$PROGRAM" --aircraft aircraft --wind 45/10 sites mission > out
+grep -qF 'Entries: 1005 of 1000000' out
