@@ -27,6 +27,8 @@ pub type Refusal =
   | at_entry(number: Int, entry: Entry, reason: Reason)
 
 pub fn start_of(route: Route, aircraft: Aircraft) -> State {
+  claim result.position == route.launch.position and result.settings == aircraft.defaults
+
   State { position: route.launch.position, settings: aircraft.defaults }
 }
 

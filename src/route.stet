@@ -47,9 +47,18 @@ pub fn State.after(self, entry: Entry) -> State {
   }
 }
 
+// This doesn't call `State.after`, so that a slip there can't change what the claims mean.
 pub spec fn state_after(start: State, entries: [Entry]) -> State {
   last = entries.last() else return start
-  state_after(start, entries[..entries.size - 1]).after(last)
+  var state = state_after(start, entries[..entries.size - 1])
+  match last {
+    :fly(place) => state.position = place.position
+    :set(:speed(speed)) => state.settings.speed = speed
+    :set(:lights(lights)) => state.settings.lights = lights
+    :act(_) => {}
+  }
+
+  state
 }
 
 // What an observer would see the aircraft do.
