@@ -20,3 +20,8 @@ SPEC.md is a short brief, so each of these was decided here. The owner should co
 
 ## Other rules
 - A mission is refused if it expands to more than a million entries before it's shortened, or nests corridors more than 100 deep. Otherwise a few lines could exhaust memory.
+- A point is only removed if it's exactly on the straight line between its neighbours, in height too. There's no tolerance.
+- A mission may land with parcels still on board, but can't deliver more than it launched with.
+- The time of a leg comes from its distance over the ground. No rate of climb or turning circle is checked, and a leg straight up costs only its climb.
+- A refusal names the first problem. Its entry number is the one in the shortened list.
+- Numbers outside these ranges are mistakes: coordinates within 10,000 km of the grid's origin, altitudes within 20 km of sea level, airspeeds of 1 to 200 m/s, winds up to 200 m/s, energies up to 100,000 Wh, and powers of 1 W to 1 MW.
