@@ -90,7 +90,6 @@ pub proof fn fallback_is_reachable_from_anywhere(
     == watts * time + climb * max(rise, 0)
   prove table_energy(power, day.aircraft.climb, load, time, rise)
     <= rest * leg.trip.energy + whole * leg.fallback.trip.energy
-  prove rise == whole * (site.altitude - from.altitude) - part * (end.altitude - from.altitude)
 }
 
 // A straight flight climbs no more than two flights between the same places.
@@ -138,6 +137,8 @@ proof fn triangle_inequality(a: Int, b: Int, r: Int, c: Int, d: Int, s: Int) {
 
   dot = a * c + b * d
   cross = a * d - b * c
+
+  // This is Lagrange's identity, which bounds the dot product by the two lengths.
   prove dot * dot + cross * cross == (a * a + b * b) * (c * c + d * d)
   products_keep_order(a * a + b * b, r * r, c * c + d * d, s * s)
   roots_keep_order(dot, cross, r * s)

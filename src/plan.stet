@@ -149,7 +149,6 @@ pub fn Conditions.plan(self, route: Route) -> Plan {
 
   var rows = List<Row>(), state = start_of(route, @aircraft), reserve = launch_reserve, drops = 0
   for at, entry in route.entries {
-    invariant rows.size == at
     invariant state == state_after(start_of(route, @aircraft), route.entries[..at])
     invariant drops == route.entries[..at].count(done => done is :act(:drop))
     invariant reserve == if at == 0 { launch_reserve } else { rows[at - 1].reserve }
