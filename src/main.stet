@@ -57,6 +57,7 @@ fn complain(exit_code: u8, message: Str) -> u8 {
 fn main() -> u8 {
   // Nothing is written for a mission that wasn't compiled.
   claim before io.write_stdout(_) { compile returned _ }
+  claim never uses Stdout except [io.write_stdout, cli.read, cli.report]
 
   options = cli.read<Options>("waypoints") catch e { return cli.report(e) }
   text = review_text(options) catch e {
