@@ -99,6 +99,26 @@ test "an approach is measured from the place that it delivers to" {
   })
 }
 
+test "an offset moves each way along each axis" {
+  (east, north, up) = (each(-7, 7), each(-20, 20), each(-300, 300))
+  pass = "approach pass; offset {east} {north} {up}; drop; end"
+  expect route_of(pass, "deliver pass at b").entries[0] == :fly(Place {
+    name: "b/pass/1",
+    position: Position { east: 500 + east, north: 2000 + north, altitude: 1600 + up },
+  })
+}
+
+test "an offset may reach each edge of the map, but not pass it" {
+  sign = each(-1, 1)
+  corner = "point corner {sign * 9_999_999} {sign * 9_999_999} {sign * 19_999}"
+  within = "{corner}; approach pass; offset {sign} {sign} {sign}; drop; end"
+  expect route_of(within, "deliver pass at corner") succeeds
+
+  shift = each("{2 * sign} 0 0", "0 {2 * sign} 0", "0 0 {2 * sign}")
+  beyond = "{corner}; approach pass; offset {shift}; drop; end"
+  expect route_of(beyond, "deliver pass at corner") fails Problem.off_the_map("corner/pass/1")
+}
+
 test "endless laps, and points off the map, are refused" {
   set_time_limit(120s)
   expect route_of(ring, "hold ring at a laps 9223372036854775807") fails Problem.too_large

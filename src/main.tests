@@ -8,6 +8,16 @@ const network = """
   point bridge 0 5000 1550
   point ridge 0 10000 1600
   point far 0 90000 1500
+  point edge 10000000 0 0
+  corridor dark
+    speed 25
+    lights off
+    fly bridge
+  end
+  pattern ring
+    offset 0 0 0
+    offset 1 0 0
+  end
   """
 
 fn with_tool(scene: fn()) {
@@ -19,6 +29,11 @@ fn with_tool(scene: fn()) {
 fn run_steps(steps: Str, wind: Str = "0/0") -> CommandResult {
   write_file("m", "mission m;launch base parcels 1;{steps};land strip;end".replace(";", "\n"))
   run_command("--aircraft aircraft --wind {wind} network m")
+}
+
+// Gives later runs the sample aircraft with one change.
+fn change_aircraft(original: Str, replacement: Str) {
+  write_file("aircraft", sample_aircraft_file.replace(original, replacement))
 }
 
 fn refused(message: Str) -> CommandResult {
@@ -50,6 +65,30 @@ test "writes the shortened list, with its reserves and fallbacks" with scenarios
   })
 }
 
+test "a corridor puts back the aircraft's own defaults" with scenarios {
+  expected = """
+    Mission m, wind from 000 at 0.0 m/s
+    Entries: 9 of 20 (0 removed)
+    Required reserve: 100 Wh
+
+    #  Entry        East  North   Alt   Time  Reserve  Fallback  Reserve there
+    1  launch base     0      0  1500   0:00    490.0
+    2  speed 25
+    3  lights off
+    4  fly bridge      0   5000  1550   3:20    460.0  base              430.0
+    5  speed 20
+    6  lights on
+    7  fly ridge       0  10000  1600   7:30    425.0  base              360.0
+    8  fly strip       0  21000  1500  16:40    359.0  strip             354.0
+    9  land            0  21000  1500  16:40    354.0
+
+    """
+  with_tool(() => {
+    change_aircraft("speed 25\ndefault lights off", "speed 20\ndefault lights on")
+    expect run_steps("follow dark; fly ridge") == CommandResult { stdout: expected }
+  })
+}
+
 test "a refusal says why, and writes no list" with scenarios {
   with_tool(() => {
     expect run_steps("fly far") == refused(
@@ -61,6 +100,43 @@ test "a refusal says why, and writes no list" with scenarios {
       == refused("entry 3 (fly strip): the energy table has no row for 30 m/s")
     expect run_steps("", wind: "180/25") == refused(
       "entry 2 (fly strip): the wind, at 25.0 m/s, is as fast as the aircraft, at 25 m/s"
+    )
+  })
+}
+
+test "a shortfall is rounded up, so a refusal is never 0.0 Wh short" with scenarios {
+  with_tool(() => {
+    // The ferry to the strip lands with exactly 380 Wh.
+    change_aircraft("reserve 100", "reserve 380")
+    expect run_steps("").exit_code == 0
+    (reserve, shortfall) = each(("380.001", "0.1"), ("380.1", "0.1"), ("380.101", "0.2"))
+    change_aircraft("reserve 100", "reserve {reserve}")
+    expect run_steps("") == refused(
+      "entry 2 (fly strip): no fallback is in reach; the best, strip, is {shortfall} Wh short of the {reserve} Wh reserve"
+    )
+  })
+}
+
+test "a launch or a landing that breaks the reserve is refused" with scenarios {
+  with_tool(() => {
+    change_aircraft("battery 500", "battery 108.77")
+    expect run_steps("") == refused("the launch ends 1.3 Wh short of the 100 Wh reserve")
+
+    change_aircraft("battery 500", "battery 112.77")
+    write_file("hop", "mission hop\nlaunch base parcels 0\nland base\nend")
+    expect run_command("--aircraft aircraft --wind 0/0 network hop")
+      == refused("entry 2 (land): this ends 2.3 Wh short of the 100 Wh reserve")
+  })
+}
+
+test "a mission that's beyond the map or any battery is refused" with scenarios {
+  with_tool(() => {
+    expect run_steps("hold ring at edge laps 1")
+      == refused("edge/ring/2 is outside the range of coordinates")
+
+    // Against this wind, the aircraft makes 0.1 m/s.
+    expect run_steps("fly edge", wind: "90/24.9") == refused(
+      "entry 2 (fly edge): no fallback is in reach; the best, base, is 12524815.2 Wh short of the 100 Wh reserve"
     )
   })
 }
