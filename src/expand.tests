@@ -1,5 +1,8 @@
+import random
+import ./drafts { Deed, Flight, Mode, Move, Point, Spot, draw_draft, draw_weather }
 import ./mission_file { read_program }
 import ./source { Source }
+import ./wind { Tenths }
 
 const network =
   "site base 0 0 1500; point a 0 1000 1600; point b 500 2000 1600; point c 0 3000 1700"
@@ -166,4 +169,37 @@ test "each choice that was made is listed once" {
     "pattern ring: otherwise",
     "approach pass: when wind from 0 to 90",
   ]
+}
+
+fn flight_of(expansion: Expansion, defaults: Mode) -> Flight {
+  var mode = defaults, moves = List<Move>()
+  for entry in expansion.route.entries {
+    match entry {
+      :set(:speed(speed)) => mode.speed = speed
+      :set(:lights(lights)) => mode.is_lit = lights is :on
+      :act(:drop) => moves.push(Move { deed: :drop, mode })
+      :act(:land) => moves.push(Move { deed: :land, mode })
+      :fly(place) => {
+        Position { east, north, altitude } = place.position
+        spot = Spot { name: place.name, at: Point { east, north, altitude } }
+        moves.push(Move { deed: :fly(spot), mode })
+      }
+    }
+  }
+
+  Flight { moves, choices: expansion.choices }
+}
+
+test "any mission expands to the flight that was written" (seed: u64, defaults: Settings) {
+  var rng = random.new(seed)
+  (draft, weather) = (draw_draft(edit rng), draw_weather(edit rng))
+  program = read_program([Source { name: "m", text: draft.network_file() + draft.mission_file() }])
+  wind = Wind(weather.from, Tenths.units(weather.tenths))
+  mode = Mode { speed: defaults.speed, is_lit: defaults.lights is :on }
+  written = draft.flight(mode, weather) catch e {
+    expect expand(program, defaults, wind) fails Problem.no_choice(e.part)
+    return
+  }
+
+  expect flight_of(expand(program, defaults, wind), mode) == written
 }

@@ -1,0 +1,291 @@
+// Makes up missions that use the whole language, and works out from README.md's rules how each is
+// flown. This shares no code with the program.
+import random { Rng }
+
+pub data Point { east: Int, north: Int, altitude: Int }
+pub data Spot { name: Text, at: Point }
+pub data Mode { speed: Int, is_lit: Bool }
+pub data Weather { from: Int, tenths: Int }
+
+// A part is named by its position among those of its kind.
+type Line =
+  | speed(Int)
+  | lights(is_lit: Bool)
+  | fly(Spot)
+  | follow(corridor: Int, is_reversed: Bool)
+  | hold(pattern: Int, at: Spot, laps: Int)
+  | deliver(approach: Int, at: Spot)
+  | offset(Point)
+  | drop
+
+type Heading = plain | otherwise | when(sector: (Int, Int)?, max_tenths: Int?)
+data Choice { heading: Heading, lines: List<Line> }
+data Part { kind: Text, name: Text, choices: List<Choice> }
+
+pub type Draft {
+  pub sites: List<Spot>,
+  points: List<Spot>,
+  corridors: List<Part> = [],
+  patterns: List<Part> = [],
+  approaches: List<Part> = [],
+  pub launch: Spot,
+  pub parcels: Int = 0,
+  lines: List<Line> = [],
+  landing: Spot,
+}
+
+// Drawing. Values come from short lists, so that points often repeat or line up, and the wind is
+// often on or beside a choice's limit.
+
+pub const speeds: List<Int> = [18, 22, 25]
+const bearings: List<Int> = [0, 1, 44, 45, 46, 180, 270, 359, 360]
+const wind_limits: List<Int> = [0, 20, 21, 65, 120]
+
+pub fn between(edit rng: Rng, low: Int, high: Int) -> Int { low + rng.below(high - low + 1) }
+
+pub fn one_in(edit rng: Rng, count: Int) -> Bool { rng.below(count) == 0 }
+
+pub fn pick<T: Copy>(edit rng: Rng, items: [T]) -> T { items[rng.below(items.size)] }
+
+pub fn draw_weather(edit rng: Rng) -> Weather {
+  Weather {
+    from: if one_in(edit rng, 3) { between(edit rng, 0, 360) } else { pick(edit rng, bearings) },
+    tenths: if one_in(edit rng, 6) {
+      pick(edit rng, [121, 179, 180])
+    } else {
+      pick(edit rng, wind_limits)
+    },
+  }
+}
+
+fn draw_point(edit rng: Rng, spacing: Int) -> Point {
+  Point {
+    east: spacing * pick(edit rng, [-1, 0, 0, 0, 1]),
+    north: spacing * between(edit rng, -2, 2),
+    altitude: pick(edit rng, [-35, 0, 0, 0, 35]),
+  }
+}
+
+fn draw_spots(edit rng: Rng, prefix: Str) -> List<Spot> {
+  List.filled_by(between(edit rng, 1, 5), at => Spot {
+    name: "{prefix}{at}",
+    at: draw_point(edit rng, 1300),
+  })
+}
+
+// Puts setting changes anywhere among the lines, even after the last.
+fn with_settings(edit rng: Rng, take lines: List<Line>) -> List<Line> {
+  for _ in 0..rng.below(4) {
+    line: Line = if one_in(edit rng, 2) {
+      :speed(pick(edit rng, speeds))
+    } else {
+      :lights(one_in(edit rng, 2))
+    }
+
+    lines.insert(rng.below(lines.size + 1), line)
+  }
+
+  lines
+}
+
+fn draw_condition(edit rng: Rng) -> Heading {
+  sector = (pick(edit rng, bearings), pick(edit rng, bearings))
+  limit = pick(edit rng, wind_limits)
+  pick(edit rng, [Heading.when(sector, none), :when(none, limit), :when(sector, limit)])
+}
+
+fn draw_part(edit rng: Rng, kind: Str, at: Int, draw_lines: fn(edit Rng) -> List<Line>) -> Part {
+  var headings = List.filled_by(rng.below(3), _ => draw_condition(edit rng))
+  if headings.is_empty() {
+    headings.push(:plain)
+  } else if not one_in(edit rng, 6) {
+    headings.push(:otherwise)
+  }
+
+  choices = headings.map(heading => {
+    lines = draw_lines(edit rng)
+    Choice { heading, lines: with_settings(edit rng, lines) }
+  })
+
+  // Parts of different kinds may have the same name.
+  Part { kind, name: "n{at}", choices }
+}
+
+fn draw_offsets(edit rng: Rng, least: Int) -> List<Line> {
+  List.filled_by(between(edit rng, least, 3), _ => Line.offset(draw_point(edit rng, 130)))
+}
+
+fn draw_pass(edit rng: Rng) -> List<Line> {
+  var lines = draw_offsets(edit rng, 1)
+  lines.insert(between(edit rng, 1, lines.size), :drop)
+  lines
+}
+
+fn Draft.draw_spot(self, edit rng: Rng) -> Spot { pick(edit rng, @sites + @points) }
+
+fn Draft.draw_corridor_line(self, edit rng: Rng) -> Line {
+  if @corridors.is_empty() or one_in(edit rng, 2) { return :fly(@draw_spot(edit rng)) }
+  :follow(rng.below(@corridors.size), one_in(edit rng, 2))
+}
+
+fn Draft.draw_mission_line(self, edit rng: Rng) -> Line {
+  match rng.below(4) {
+    0 => :hold(rng.below(@patterns.size), @draw_spot(edit rng), between(edit rng, 1, 3))
+    1 => :deliver(rng.below(@approaches.size), @draw_spot(edit rng))
+    else => @draw_corridor_line(edit rng)
+  }
+}
+
+pub fn draw_draft(edit rng: Rng) -> Draft {
+  sites = draw_spots(edit rng, "site")
+  (launch, landing) = (pick(edit rng, sites), pick(edit rng, sites))
+  var draft = Draft { sites, points: draw_spots(edit rng, "point"), launch, landing }
+  for at in 0..3 {
+    corridor = draw_part(edit rng, "corridor", at, (edit inner) => {
+      List.filled_by(between(edit inner, 1, 3), _ => draft.draw_corridor_line(edit inner))
+    })
+
+    draft.corridors.push(corridor)
+    draft.patterns.push(
+      draw_part(edit rng, "pattern", at, (edit inner) => draw_offsets(edit inner, 2))
+    )
+    draft.approaches.push(draw_part(edit rng, "approach", at, draw_pass))
+  }
+
+  lines = List.filled_by(rng.below(7), _ => draft.draw_mission_line(edit rng))
+  draft.parcels = lines.count(line => line is :deliver(_, _)) + pick(edit rng, [0, 0, 1])
+  draft.lines = with_settings(edit rng, lines)
+  draft
+}
+
+// Writing.
+
+pub fn Point.words(self) -> Text { "{@east} {@north} {@altitude}" }
+
+pub fn tenths_text(tenths: Int) -> Text { "{tenths / 10}.{tenths % 10}" }
+
+pub fn lights_text(is_lit: Bool) -> Text {
+  if is_lit { "lights on" } else { "lights off" }
+}
+
+fn Heading.words(self) -> Text {
+  :when(sector, max_tenths) = self else return if self is :otherwise { "otherwise" } else { "" }
+  var words = "when wind"
+  if sector is some((first, last)) { words.add(" from {first} to {last}") }
+  if max_tenths is some(tenths) { words.add(" up to {tenths_text(tenths)}") }
+  words
+}
+
+fn Line.words(self) -> Text {
+  match self {
+    :speed(speed) => "speed {speed}"
+    :lights(is_lit) => lights_text(is_lit)
+    :fly(spot) => "fly {spot.name}"
+    :follow(corridor, is_reversed) =>
+      "follow n{corridor}{if is_reversed { " reversed" } else { "" }}"
+    :hold(pattern, spot, laps) => "hold n{pattern} at {spot.name} laps {laps}"
+    :deliver(approach, spot) => "deliver n{approach} at {spot.name}"
+    :offset(shift) => "offset {shift.words()}"
+    :drop => "drop"
+  }
+}
+
+fn block_text(lines: [Line]) -> Text { lines.map(line => "  {line.words()}\n").join("") }
+
+pub fn Draft.network_file(self) -> Text {
+  var text = ""
+  for point in @points { text.add("point {point.name} {point.at.words()}\n") }
+  for site in @sites { text.add("site {site.name} {site.at.words()}\n") }
+  for part in @corridors + @patterns + @approaches {
+    text.add("{part.kind} {part.name}\n")
+    for choice in part.choices {
+      text.add("{choice.heading.words()}\n{block_text(choice.lines)}")
+    }
+
+    text.add("end\n")
+  }
+
+  text
+}
+
+pub fn Draft.mission_file(self) -> Text {
+  launch = "launch {@launch.name} parcels {@parcels}"
+  "mission today\n  {launch}\n{block_text(@lines)}  land {@landing.name}\nend\n"
+}
+
+// Flying. Each move carries its own settings, so a block has nothing to put back.
+
+pub type Deed = fly(Spot) | drop | land
+pub data Move { deed: Deed, mode: Mode }
+pub data Flight { moves: List<Move>, choices: List<Text> }
+pub data NoChoice { part: Text }
+
+fn Heading.suits(self, wind: Weather) -> Bool {
+  :when(sector, max_tenths) = self else return true
+  if max_tenths is some(tenths) and wind.tenths > tenths { return false }
+  (first, last) = sector else return true
+  names_for_wind: List<Int> = if wind.from is 0 | 360 { [0, 360] } else { [wind.from] }
+  names_for_wind.any(from => if first <= last {
+    first <= from <= last
+  } else {
+    from >= first or from <= last
+  })
+}
+
+type Pilot { draft: Draft, wind: Weather, choices: List<Text> = [] }
+
+// Returns a block's moves, and the settings at its end. `origin` is what offsets are measured from.
+fn Pilot.fly(edit self, lines: [Line], outer: Mode, origin: Spot) -> (List<Move>, Mode) {
+  var moves = List<Move>(), mode = outer, offsets = 0
+  for line in lines {
+    match line {
+      :speed(speed) => mode.speed = speed
+      :lights(is_lit) => mode.is_lit = is_lit
+      :fly(spot) => moves.push(Move { deed: :fly(spot), mode })
+      :drop => moves.push(Move { deed: :drop, mode })
+      :offset(shift) => {
+        offsets += 1
+        at = Point {
+          east: origin.at.east + shift.east,
+          north: origin.at.north + shift.north,
+          altitude: origin.at.altitude + shift.altitude,
+        }
+
+        moves.push(Move { deed: :fly(Spot { name: "{origin.name}/{offsets}", at }), mode })
+      }
+      :follow(corridor, is_reversed) => {
+        (forward, _) = @fly_part(@draft.corridors[corridor], mode, origin)
+        moves.append(if is_reversed { backward(forward) } else { forward })
+      }
+      :hold(pattern, spot, laps) => {
+        (lap, closing) = @fly_part(@draft.patterns[pattern], mode, spot)
+        for _ in 0..laps {
+          moves.append(lap + [Move { deed: lap[0].deed, mode: closing }])
+        }
+      }
+      :deliver(approach, spot) => moves.append(@fly_part(@draft.approaches[approach], mode, spot).0)
+    }
+  }
+
+  (moves, mode)
+}
+
+fn Pilot.fly_part(edit self, part: Part, mode: Mode, at: Spot) -> (List<Move>, Mode) {
+  title = "{part.kind} {part.name}"
+  choice = part.choices.first_where(choice => choice.heading.suits(@wind))
+    else fail NoChoice { part: title }
+  if choice.heading is not :plain { @choices.push_unique("{title}: {choice.heading.words()}") }
+  @fly(choice.lines, mode, Spot { ..at, name: "{at.name}/{part.name}" })
+}
+
+// The leg that joins the corridor still comes first, and the other stretches come in reverse.
+fn backward(moves: [Move]) -> List<Move> {
+  modes = [moves[0].mode] + moves[1..].map(move => move.mode).reversed()
+  List.filled_by(moves.size, at => Move { deed: moves[moves.size - 1 - at].deed, mode: modes[at] })
+}
+
+pub fn Draft.flight(self, defaults: Mode, wind: Weather) -> Flight {
+  var pilot = Pilot { draft: self, wind }
+  (moves, mode) = pilot.fly(@lines + [Line.fly(@landing)], defaults, @launch)
+  Flight { moves: moves + [Move { deed: :land, mode }], choices: pilot.choices }
+}
