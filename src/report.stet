@@ -3,18 +3,34 @@ import printf
 import unicode { Align }
 import ./aircraft { Aircraft, watt_hour }
 import ./expand { Expansion, Problem, max_nesting, max_size }
-import ./plan { Conditions, Plan, Reason, Refusal }
+import ./plan { Conditions, Fallback, Plan, Reason, Refusal, Row }
 import ./route { Entry, Position }
 import ./wind { Tenths, Wind }
 
 const tenth = watt_hour / 10
 
+// Whether the text, read as Wh, is this energy rounded down. A tenth of a Wh is 360,000 mJ.
+spec fn shows_rounded_down(text: Str, energy: Int) -> Bool {
+  text.size <= Size.max_items()
+    and Tenths.read(text) is some(shown)
+    and 0 <= energy - shown.units * 360_000 < 360_000
+}
+
 // A reserve is rounded down and a shortfall up, so that neither looks better than it is.
-fn reserve_text(energy: Int) -> Text { Tenths.units(energy.floor_div(tenth)).text() }
+fn reserve_text(energy: Int) -> Text {
+  claim shows_rounded_down(result, energy)
+
+  Tenths.units(energy.floor_div(tenth)).text()
+}
+
+fn shortfall(reserve: Int, aircraft: Aircraft) -> Tenths {
+  claim 0 <= reserve + result.units * 360_000 - aircraft.reserve < 360_000
+
+  Tenths.units((aircraft.reserve - reserve).ceil_div(tenth))
+}
 
 fn shortfall_text(reserve: Int, aircraft: Aircraft) -> Text {
-  shortfall = Tenths.units((aircraft.reserve - reserve).ceil_div(tenth))
-  "{shortfall} Wh short of the {required_text(aircraft)} Wh reserve"
+  "{shortfall(reserve, aircraft)} Wh short of the {required_text(aircraft)} Wh reserve"
 }
 
 type Thousandths = Decimal(3)
@@ -55,6 +71,41 @@ const alignments: List<Align> = [
   :right,
 ]
 
+spec fn shows_point(cells: [Text], position: Position, reserve: Int) -> Bool {
+  cells.size >= 7
+    and parsed_int(cells[2]) == position.east
+    and parsed_int(cells[3]) == position.north
+    and parsed_int(cells[4]) == position.altitude
+    and shows_rounded_down(cells[6], reserve)
+}
+
+spec fn shows_fallback(cells: [Text], fallback: Fallback) -> Bool {
+  cells.size == 9
+    and cells[7] == fallback.site.name
+    and shows_rounded_down(cells[8], fallback.reserve)
+}
+
+// Whether the cells, under `headings`, say what the row does. It leaves the aircraft at `position`.
+spec fn shows_row(cells: [Text], number: Int, row: Row, position: Position) -> Bool {
+  opaque
+  if cells.size < 2 or parsed_int(cells[0]) != number { return false }
+  match row.entry {
+    :set(:speed(speed)) => cells[1] == "speed {speed}"
+    :set(:lights(:on)) => cells[1] == "lights on"
+    :set(:lights(:off)) => cells[1] == "lights off"
+    :act(:drop) => cells[1] == "drop" and shows_point(cells, position, row.reserve)
+    :act(:land) => cells[1] == "land" and shows_point(cells, position, row.reserve)
+    :fly(to) => cells[1] == "fly {to.name}"
+      and shows_point(cells, position, row.reserve)
+      and (row.leg is none or row.leg is some(leg) and shows_fallback(cells, leg.fallback))
+  }
+}
+
+spec fn position_after(launch: Position, rows: [Row]) -> Position {
+  last = rows.last() else return launch
+  if last.entry is :fly(to) { to.position } else { position_after(launch, rows[..rows.size - 1]) }
+}
+
 fn point_cells(position: Position, time: Int, reserve: Int) -> List<Text> {
   [
     "{position.east}",
@@ -65,29 +116,50 @@ fn point_cells(position: Position, time: Int, reserve: Int) -> List<Text> {
   ]
 }
 
-fn list_text(plan: Plan) -> Text {
+// `position` and `time` are those after the row's entry.
+fn row_cells(number: Int, row: Row, position: Position, time: Int) -> List<Text> {
+  claim shows_row(result, number, row, position)
+
+  var cells: List<Text> = ["{number}", entry_text(row.entry)]
+  if row.entry is not :set(_) { cells.append(point_cells(position, time, row.reserve)) }
+  if row.leg is some(leg) {
+    cells.append([leg.fallback.site.name, reserve_text(leg.fallback.reserve)])
+  }
+
+  cells
+}
+
+fn list_cells(plan: Plan) -> List<List<Text>> {
+  claim result.size == 2 + plan.rows.size
+  claim shows_point(result[1], plan.launch.position, plan.launch_reserve)
+  claim every at, row in plan.rows {
+    shows_row(
+      result[2 + at],
+      2 + at,
+      row,
+      position_after(plan.launch.position, plan.rows[..at + 1]),
+    )
+  }
+
   var position = plan.launch.position, time = 0
   var launch: List<Text> = ["1", "launch {plan.launch.name}"]
   launch.append(point_cells(position, time, plan.launch_reserve))
 
   var lines: List<List<Text>> = [headings, launch]
   for at, row in plan.rows {
+    invariant position == position_after(plan.launch.position, plan.rows[..at])
+
     if row.entry is :fly(place) { position = place.position }
     if row.leg is some(leg) { time += leg.trip.time }
-
-    var cells: List<Text> = ["{at + 2}", entry_text(row.entry)]
-    if row.entry is not :set(_) { cells.append(point_cells(position, time, row.reserve)) }
-    if row.leg is some(leg) {
-      cells.append([leg.fallback.site.name, reserve_text(leg.fallback.reserve)])
-    }
-
-    lines.push(cells)
+    lines.push(row_cells(at + 2, row, position, time))
   }
 
-  unicode.format_table(lines, alignments)
+  lines
 }
 
 pub fn plan_text(name: Str, day: Conditions, expansion: Expansion, plan: Plan) -> Text {
+  claim result.ends_with(unicode.format_table(list_cells(plan), alignments))
+
   removed = expansion.route.entries.size - plan.rows.size
   var summary: List<Text> = [
     "Mission {name}, {wind_text(day.wind)}",
@@ -96,7 +168,8 @@ pub fn plan_text(name: Str, day: Conditions, expansion: Expansion, plan: Plan) -
   ]
 
   for choice in expansion.choices { summary.push("Chosen for {choice}") }
-  summary.map(line => printf.replace_control_chars(line)).join("\n") + "\n\n" + list_text(plan)
+  list = unicode.format_table(list_cells(plan), alignments)
+  summary.map(line => printf.replace_control_chars(line)).join("\n") + "\n\n" + list
 }
 
 fn reason_text(reason: Reason, day: Conditions) -> Text {
