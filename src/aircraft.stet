@@ -1,6 +1,6 @@
 // The aircraft's energy table, and what a straight flight costs under it.
 import ./route { Airspeed, Position, Settings, State }
-import ./wind { Drift, Milliseconds, arrives_within, flight_time }
+import ./wind { Drift, Milliseconds, arrives_within, flight_time, outruns }
 
 // Energy is counted in millijoules, so that watts times milliseconds needs no rounding.
 pub const watt_hour = 3_600_000
@@ -57,6 +57,11 @@ pub spec fn Aircraft.is_true_trip(
 pub fn Aircraft.trip(self, state: State, load: Load, to: Position, drift: Drift) -> Trip? {
   require @power.has(state.settings.speed)
   claim if result is some(trip) { @is_true_trip(trip, state, load, to, drift) }
+  claim if outruns(state.settings.speed, drift) {
+    every trip: Trip {
+      if @is_true_trip(trip, state, load, to, drift) { result == trip }
+    }
+  }
 
   time = try flight_time(state.position, to, state.settings.speed, drift)
   power = @power[state.settings.speed]

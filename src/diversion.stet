@@ -1,9 +1,10 @@
 // The planner checks each leg's fallback from the leg's end alone. This proves that that's enough:
 // the aircraft can also turn straight for the fallback from anywhere earlier on the leg.
 import ./aircraft { Load, table_energy }
+import ./flight_lemmas { flights_add, flights_scale }
 import ./plan { Conditions, Leg }
 import ./route { Place, State }
-import ./wind { Drift, is_enough_time }
+import ./wind { is_enough_time }
 
 // Whether the aircraft can leave the leg `part / whole` of the way along, fly straight to the
 // fallback in `time`, and land with at least the reserve that the list shows. Every distance, time
@@ -97,59 +98,4 @@ proof fn climbs_add(cost: Int, factor: Int, rise: Int, next_factor: Int, next_ri
   require cost >= 0, factor >= 0, next_factor >= 0
   claim cost * max(factor * rise + next_factor * next_rise, 0)
     <= factor * (cost * max(rise, 0)) + next_factor * (cost * max(next_rise, 0))
-}
-
-proof fn flights_scale(factor: Int, time: Int, east: Int, north: Int, speed: Int, drift: Drift) {
-  require factor >= 0, is_enough_time(time, east, north, speed, drift)
-  claim is_enough_time(factor * time, factor * east, factor * north, speed, drift)
-}
-
-// A straight flight takes no longer than two flights with a turn between them.
-proof fn flights_add(
-  time: Int,
-  east: Int,
-  north: Int,
-  next_time: Int,
-  next_east: Int,
-  next_north: Int,
-  speed: Int,
-  drift: Drift,
-) {
-  require speed >= 0
-  require is_enough_time(time, east, north, speed, drift)
-  require is_enough_time(next_time, next_east, next_north, speed, drift)
-  claim is_enough_time(time + next_time, east + next_east, north + next_north, speed, drift)
-
-  triangle_inequality(
-    east * 1_000_000 - drift.east * time,
-    north * 1_000_000 - drift.north * time,
-    speed * 1000 * time,
-    next_east * 1_000_000 - drift.east * next_time,
-    next_north * 1_000_000 - drift.north * next_time,
-    speed * 1000 * next_time,
-  )
-}
-
-// If (a, b) is no longer than r, and (c, d) no longer than s, their sum is no longer than r + s.
-proof fn triangle_inequality(a: Int, b: Int, r: Int, c: Int, d: Int, s: Int) {
-  require r >= 0, s >= 0, a * a + b * b <= r * r, c * c + d * d <= s * s
-  claim (a + c) * (a + c) + (b + d) * (b + d) <= (r + s) * (r + s)
-
-  dot = a * c + b * d
-  cross = a * d - b * c
-
-  // This is Lagrange's identity, which bounds the dot product by the two lengths.
-  prove dot * dot + cross * cross == (a * a + b * b) * (c * c + d * d)
-  products_keep_order(a * a + b * b, r * r, c * c + d * d, s * s)
-  roots_keep_order(dot, cross, r * s)
-}
-
-proof fn products_keep_order(a: Int, b: Int, c: Int, d: Int) {
-  require 0 <= a <= b, 0 <= c <= d
-  claim a * c <= b * d
-}
-
-proof fn roots_keep_order(side: Int, other_side: Int, limit: Int) {
-  require limit >= 0, side * side + other_side * other_side <= limit * limit
-  claim side <= limit
 }

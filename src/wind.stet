@@ -1,16 +1,20 @@
 // The day's wind, and how long a straight flight takes in it.
+import ./flight_lemmas { more_time_is_enough }
 import ./route { Airspeed, Position }
 
 pub type Bearing = Int where 0 <= it <= 360  // Degrees clockwise from north.
 pub type Tenths = Decimal(1)
 pub type WindSpeed = Tenths where 0 <= it <= 200  // m/s
 
-// The wind as a forecast gives it. `from` is where it comes from.
+// The wind as a forecast gives it. `from` is where it comes from. Rounding adds less than 1 mm/s to
+// the drift. Proofs can't follow the floats, so that's checked when a wind is made.
 pub type Wind {
   pub readonly from: Bearing,
   pub readonly speed: WindSpeed,
   pub readonly drift: Drift,
 }
+  where drift.east * drift.east + drift.north * drift.north
+    <= (speed.units * 100 + 1) * (speed.units * 100 + 1)
 
 // This is the only use of floats. Each part of the drift is rounded to the nearest mm/s.
 pub fn Wind.new(from: Bearing, speed: WindSpeed) -> Wind {
@@ -26,7 +30,16 @@ pub fn Wind.read(text: Str) -> Wind? {
   Wind(bearing, try WindSpeed.of(try Tenths.read(try speed)))
 }
 
-pub fn Wind.is_slower_than(self, airspeed: Airspeed) -> Bool { @speed.units < airspeed * 10 }
+// Whether an aircraft can make headway in every direction.
+pub spec fn outruns(speed: Int, drift: Drift) -> Bool {
+  drift.east * drift.east + drift.north * drift.north < speed * 1000 * speed * 1000
+}
+
+pub fn Wind.is_slower_than(self, airspeed: Airspeed) -> Bool {
+  claim if result { outruns(airspeed, @drift) }
+
+  @speed.units < airspeed * 10
+}
 
 // The winds that come from `first` clockwise to `last`, at up to `max_speed`. Each limit is
 // included.
@@ -86,13 +99,27 @@ fn arrives(
 }
 
 // Returns the time of a straight flight, rounded up, or none if it would outlast any battery. The
-// search is on whole numbers, so that no rounding can make a flight look shorter than it is. It
-// finds the first arrival if the wind is slower than the aircraft.
+// search is on whole numbers, so that no rounding can make a flight look shorter than it is.
 pub fn flight_time(from: Position, to: Position, speed: Airspeed, drift: Drift) -> Milliseconds? {
   claim (result is none) == not arrives_within(longest_flight, from, to, speed, drift)
   claim if result is some(time) {
     arrives_within(time, from, to, speed, drift)
       and not arrives_within(time - 1, from, to, speed, drift)
+  }
+
+  // If the aircraft is faster than the wind, this is the first arrival.
+  claim if outruns(speed, drift) {
+    every time in -1..=longest_flight {
+      arrives_within(time, from, to, speed, drift) == (result is some(first) and first <= time)
+    }
+  } by {
+    prove every time: Int, longer: Int {
+      if time <= longer and arrives_within(time, from, to, speed, drift) {
+        arrives_within(longer, from, to, speed, drift)
+      }
+    } by {
+      more_time_is_enough(time, longer, to.east - from.east, to.north - from.north, speed, drift)
+    }
   }
 
   if not arrives(longest_flight, from, to, speed, drift) { return none }

@@ -20,6 +20,17 @@ test "a wind is named for where it comes from" {
   expect time_to(6000, 0, "270/5") == 200_000
 }
 
+test "every wind's parts are the nearest mm/s" {
+  for from in 0..=360 {
+    towards = F64(from + 180).to_radians()
+    for tenths in 0..=2000 {
+      drift = Wind(from, Tenths.units(tenths)).drift
+      expect (F64(drift.east) - F64(tenths * 100) * towards.sin()).abs() <= 0.5
+      expect (F64(drift.north) - F64(tenths * 100) * towards.cos()).abs() <= 0.5
+    }
+  }
+}
+
 test "a crosswind slows the aircraft too" {
   expect time_to(0, 6000, each("90/15", "270/15")) == 300_000
 }
