@@ -1,5 +1,5 @@
 // Joins the passes that stand between an expanded mission and its list.
-import ./plan { Conditions, Plan, start_of }
+import ./plan { Conditions, Plan, is_as_good, start_of }
 import ./route { Route, moves }
 import ./shorten { is_same_flight, shorten }
 
@@ -18,6 +18,21 @@ pub fn compile(day: Conditions, full: Route) -> Compiled {
   }
 
   claim if succeeds { day.is_safe_plan(result.plan, result.route) }
+
+  // A mission is refused only if its shortened list has no safe plan at all.
+  spec short = Route { ..full, entries: shorten(start, full.entries) }
+  claim every other: Plan {
+    if day.is_safe_plan(other, short) { succeeds }
+  }
+
+  // No safe plan of this list has a better fallback on any leg.
+  claim if succeeds {
+    every other: Plan {
+      if day.is_safe_plan(other, result.route) {
+        every at, row in result.plan.rows { is_as_good(row, other.rows[at]) }
+      }
+    }
+  }
 
   route = Route { ..full, entries: shorten(start_of(full, day.aircraft), full.entries) }
   Compiled { plan: day.plan(route), route }

@@ -1,7 +1,7 @@
 // Predicts the reserve at each entry of a route, and gives each leg a fallback landing site.
 import ./aircraft { Aircraft, Load, Trip }
 import ./route { Airspeed, Entry, Place, Route, State, state_after }
-import ./wind { Wind }
+import ./wind { Wind, outruns }
 
 pub data Conditions { aircraft: Aircraft, wind: Wind, sites: List<Place> }
 
@@ -32,8 +32,8 @@ pub fn start_of(route: Route, aircraft: Aircraft) -> State {
   State { position: route.launch.position, settings: aircraft.defaults }
 }
 
-// The fallback is one of the sites. After the whole leg, with the same speed and load, the aircraft
-// can still fly there and land with the required reserve.
+// The aircraft is faster than the wind, and the fallback is one of the sites. After the whole leg,
+// with the same speed and load, it can still fly there and land with the required reserve.
 pub spec fn Conditions.is_safe_leg(
   self,
   leg: Leg,
@@ -44,7 +44,8 @@ pub spec fn Conditions.is_safe_leg(
 ) -> Bool {
   fallback = leg.fallback
   at_end = State { position: to.position, settings: state.settings }
-  @aircraft.is_true_trip(leg.trip, state, load, to.position, @wind.drift)
+  @wind.speed.units < 10 * state.settings.speed
+    and @aircraft.is_true_trip(leg.trip, state, load, to.position, @wind.drift)
     and @sites.has(fallback.site)
     and @aircraft.is_true_trip(fallback.trip, at_end, load, fallback.site.position, @wind.drift)
     and fallback.reserve == before - leg.trip.energy - fallback.trip.energy - @aircraft.landing
@@ -86,11 +87,31 @@ pub spec fn Conditions.is_safe_plan(self, plan: Plan, route: Route) -> Bool {
     }
 }
 
+// Whether `row` has the same reserve as `other`, and a fallback that leaves at least as much.
+pub spec fn is_as_good(row: Row, other: Row) -> Bool {
+  row.reserve == other.reserve
+    and if other.leg is some(rival) {
+      row.leg is some(leg) and leg.fallback.reserve >= rival.fallback.reserve
+    } else {
+      true
+    }
+}
+
 // Returns the site that costs least to reach, and of equals the first.
 fn Conditions.cheapest_site(self, state: State, load: Load) -> (Place, Trip)? {
   require @aircraft.power.has(state.settings.speed)
   claim if result is some((site, trip)) {
     @sites.has(site) and @aircraft.is_true_trip(trip, state, load, site.position, @wind.drift)
+  }
+
+  claim if outruns(state.settings.speed, @wind.drift) {
+    every site in @sites {
+      every trip: Trip {
+        if @aircraft.is_true_trip(trip, state, load, site.position, @wind.drift) {
+          result is some((_, cheapest)) and cheapest.energy <= trip.energy
+        }
+      }
+    }
   }
 
   var best: (Place, Trip)? = none
@@ -105,6 +126,11 @@ fn Conditions.cheapest_site(self, state: State, load: Load) -> (Place, Trip)? {
 
 fn Conditions.plan_leg(self, state: State, load: Load, to: Place, before: Int) -> Leg {
   claim if succeeds { @is_safe_leg(result, state, load, to, before) }
+  claim every other: Leg {
+    if @is_safe_leg(other, state, load, to, before) {
+      succeeds and result.trip == other.trip and result.fallback.reserve >= other.fallback.reserve
+    }
+  }
 
   speed = state.settings.speed
   if not @aircraft.power.has(speed) { fail Reason.unknown_speed(speed) }
@@ -126,6 +152,14 @@ fn Conditions.plan_row(self, entry: Entry, state: State, load: Load, before: Int
       and @is_safe_row(result, state, load, before)
   }
 
+  claim every other: Row {
+    if other.entry == entry
+        and other.reserve >= @aircraft.reserve
+        and @is_safe_row(other, state, load, before) {
+      succeeds and is_as_good(result, other)
+    }
+  }
+
   row = match entry {
     :fly(to) => {
       leg = @plan_leg(state, load, to, before)
@@ -142,6 +176,13 @@ fn Conditions.plan_row(self, entry: Entry, state: State, load: Load, before: Int
 pub fn Conditions.plan(self, route: Route) -> Plan {
   claim if succeeds { @is_safe_plan(result, route) }
 
+  // A route is refused only if it has no safe plan at all, and no safe plan has a better fallback.
+  claim every other: Plan {
+    if @is_safe_plan(other, route) {
+      succeeds and every at, row in result.rows { is_as_good(row, other.rows[at]) }
+    }
+  }
+
   needed = 1 + route.entries.size
   if needed > @aircraft.max_entries { fail Refusal.too_long(needed) }
   launch_reserve = @aircraft.battery - @aircraft.launch
@@ -152,6 +193,11 @@ pub fn Conditions.plan(self, route: Route) -> Plan {
     invariant state == state_after(start_of(route, @aircraft), route.entries[..at])
     invariant drops == route.entries[..at].count(done => done is :act(:drop))
     invariant reserve == if at == 0 { launch_reserve } else { rows[at - 1].reserve }
+    invariant every other: Plan {
+      if @is_safe_plan(other, route) {
+        every done, row in rows { is_as_good(row, other.rows[done]) }
+      }
+    }
 
     load: Load = if drops < route.parcels { :loaded } else { :empty }
     row = @plan_row(entry, state, load, reserve) catch reason {
