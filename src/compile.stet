@@ -1,4 +1,5 @@
 // Joins the passes that stand between an expanded mission and its list.
+import ./diversion { is_never_stranded, safe_plans_never_strand }
 import ./plan { Conditions, Plan, is_as_good, start_of }
 import ./route { Route, moves }
 import ./shorten { is_same_flight, shorten }
@@ -18,6 +19,11 @@ pub fn compile(day: Conditions, full: Route) -> Compiled {
   }
 
   claim if succeeds { day.is_safe_plan(result.plan, result.route) }
+
+  // Wherever the aircraft has to turn away, it can land with its reserve.
+  claim if succeeds { is_never_stranded(day, result.plan, result.route) } by {
+    safe_plans_never_strand(day, result.plan, result.route)
+  }
 
   // A mission is refused only if its shortened list has no safe plan at all.
   spec short = Route { ..full, entries: shorten(start, full.entries) }

@@ -2,8 +2,8 @@
 // the aircraft can also turn straight for the fallback from anywhere earlier on the leg.
 import ./aircraft { Load, table_energy }
 import ./flight_lemmas { flights_add, flights_scale }
-import ./plan { Conditions, Leg }
-import ./route { Place, State }
+import ./plan { Conditions, Leg, Plan, load_after, start_of }
+import ./route { Place, Route, State, state_after }
 import ./wind { is_enough_time }
 
 // Whether the aircraft can leave the leg `part / whole` of the way along, fly straight to the
@@ -33,7 +33,81 @@ pub spec fn can_divert(
     and left >= whole * leg.fallback.reserve
 }
 
-pub proof fn fallback_is_reachable_from_anywhere(
+// The time to finish the leg and divert from its end. The straight way takes no longer.
+pub spec fn detour_time(leg: Leg, part: Int, whole: Int) -> Int {
+  (whole - part) * leg.trip.time + whole * leg.fallback.trip.time
+}
+
+// Whether the leg's fallback is a site that can be reached from every point of the leg, with the
+// required reserve. It names no part of the planner's own rule, `is_safe_leg`.
+pub spec fn has_a_way_out(
+  day: Conditions,
+  leg: Leg,
+  state: State,
+  load: Load,
+  to: Place,
+  before: Int,
+) -> Bool {
+  opaque
+  day.sites.has(leg.fallback.site)
+    and leg.fallback.reserve >= day.aircraft.reserve
+    and every part: Int, whole: Int {
+      if 0 <= part <= whole and whole > 0 {
+        can_divert(day, leg, state, load, to, before, part, whole, detour_time(leg, part, whole))
+      }
+    }
+}
+
+pub spec fn is_never_stranded(day: Conditions, plan: Plan, route: Route) -> Bool {
+  plan.rows.size == route.entries.size and every at, entry in route.entries {
+    if entry is :fly(to) {
+      plan.rows[at].leg is some(leg)
+        and has_a_way_out(
+          day,
+          leg,
+          state_after(start_of(route, day.aircraft), route.entries[..at]),
+          load_after(route.parcels, route.entries[..at]),
+          to,
+          if at == 0 { plan.launch_reserve } else { plan.rows[at - 1].reserve },
+        )
+    }
+  }
+}
+
+pub proof fn safe_plans_never_strand(day: Conditions, plan: Plan, route: Route) {
+  require day.is_safe_plan(plan, route)
+  claim is_never_stranded(day, plan, route)
+
+  prove every leg: Leg, state: State, load: Load, to: Place, before: Int {
+    if day.is_safe_leg(leg, state, load, to, before) {
+      has_a_way_out(day, leg, state, load, to, before)
+    }
+  } by {
+    safe_legs_have_a_way_out(day, leg, state, load, to, before)
+  }
+}
+
+proof fn safe_legs_have_a_way_out(
+  day: Conditions,
+  leg: Leg,
+  state: State,
+  load: Load,
+  to: Place,
+  before: Int,
+) {
+  require day.is_safe_leg(leg, state, load, to, before)
+  claim has_a_way_out(day, leg, state, load, to, before)
+
+  prove every part: Int, whole: Int {
+    if 0 <= part <= whole and whole > 0 {
+      can_divert(day, leg, state, load, to, before, part, whole, detour_time(leg, part, whole))
+    }
+  } by {
+    fallback_is_reachable_from_anywhere(day, leg, state, load, to, before, part, whole)
+  }
+}
+
+proof fn fallback_is_reachable_from_anywhere(
   day: Conditions,
   leg: Leg,
   state: State,
@@ -44,19 +118,7 @@ pub proof fn fallback_is_reachable_from_anywhere(
   whole: Int,
 ) {
   require day.is_safe_leg(leg, state, load, to, before), 0 <= part <= whole, whole > 0
-
-  // It takes no longer than finishing the leg and diverting from there.
-  claim can_divert(
-    day,
-    leg,
-    state,
-    load,
-    to,
-    before,
-    part,
-    whole,
-    (whole - part) * leg.trip.time + whole * leg.fallback.trip.time,
-  )
+  claim can_divert(day, leg, state, load, to, before, part, whole, detour_time(leg, part, whole))
 
   (from, end, site) = (state.position, to.position, leg.fallback.site.position)
   (speed, drift, rest) = (state.settings.speed, day.wind.drift, whole - part)

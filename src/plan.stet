@@ -64,7 +64,7 @@ pub spec fn Conditions.is_safe_row(self, row: Row, state: State, load: Load, bef
   }
 }
 
-spec fn load_after(parcels: Int, entries: [Entry]) -> Load {
+pub spec fn load_after(parcels: Int, entries: [Entry]) -> Load {
   if entries.count(entry => entry is :act(:drop)) < parcels { :loaded } else { :empty }
 }
 
