@@ -20,6 +20,15 @@ type Expander {
 }
 
 pub fn expand(program: Program, defaults: Settings, wind: Wind) -> Expansion {
+  spec written = program.mission
+  claim if succeeds {
+    result.route.launch == written.launch and result.route.parcels == written.parcels
+  }
+
+  claim if succeeds {
+    result.route.entries.last_items(2) == [Entry.fly(written.landing), :act(:land)]
+  }
+
   mission = program.mission
   var expander = Expander { wind, settings: defaults }
   expander.add_steps(program.library, mission.steps, depth: 0)
@@ -100,6 +109,12 @@ fn entries_at(place: Place, part: Str, steps: [LocalStep]) -> List<Entry> {
 }
 
 fn shifted(position: Position, offset: Offset) -> Position? {
+  claim if result is some(moved) {
+    moved.east - position.east == offset.east
+      and moved.north - position.north == offset.north
+      and moved.altitude - position.altitude == offset.up
+  }
+
   Position {
     east: try Coordinate.of(position.east + offset.east),
     north: try Coordinate.of(position.north + offset.north),
