@@ -35,3 +35,9 @@ test "an energy is never rounded or negative" {
   expect mistake_after("0.05", amount)
     == "a:6: an energy has to be from 0 to 100000, with at most 3 decimals, not `{amount}`"
 }
+
+test "a number may be at either end of its range" {
+  expect mistake_after("0.05", each("0", "100000")) == "no mistake"
+  expect mistake_after("450", each("1", "1000000")) == "no mistake"
+  expect mistake_after("entries 20", "entries 1") == "no mistake"
+}

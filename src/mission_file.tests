@@ -50,6 +50,8 @@ test "there's one mission, from a site to a site" {
     == "m:3: a mission ends with `land SITE`"
   expect mistake_in("mission m; launch base parcels 1; land ridge; end")
     == "m:3: `ridge` is a point, and not a landing site"
+  expect mistake_in("mission m; launch ridge parcels 1; land base; end")
+    == "m:2: `ridge` is a point, and not a landing site"
   expect mistake_in_steps("land base; end; mission n") == "m:5: there can be only one mission"
   expect mistake_in_steps("land strip").starts_with("m:3: `land` can't be used here")
 }
@@ -101,4 +103,27 @@ test "mistakes in choices" {
   expect mistake_in("corridor c; when wind up to -1; fly base; end")
     == "m:2: a wind speed has to be from 0 to 200, with at most 1 decimal, not `-1`"
   expect mistake_in("corridor c; when calm; fly base; end").starts_with("m:2: expected `when wind")
+}
+
+// Each has a place for one number, with the least and the most that NOTES.md allows there.
+const ranges: List<(Text, Int, Int)> = [
+  ("point p _ 0 0", -10_000_000, 10_000_000),
+  ("point p 0 _ 0", -10_000_000, 10_000_000),
+  ("point p 0 0 _", -20_000, 20_000),
+  ("corridor c; speed _; fly base; end", 1, 200),
+  ("corridor c; when wind from _ to 90; fly base; end", 0, 360),
+  ("corridor c; when wind from 90 to _; fly base; end", 0, 360),
+  ("corridor c; when wind up to _; fly base; end", 0, 200),
+]
+
+test "a number may be at either end of its range, but not past it" {
+  (lines, least, most) = ranges[each(0..ranges.size)]
+  number = each(least - 1, least, most, most + 1)
+  mission = "mission m; launch base parcels 0; land base; end"
+  mistake = mistake_in("{lines.replace("_", "{number}")}; {mission}")
+  if least <= number <= most {
+    expect mistake == "no mistake"
+  } else {
+    expect mistake.contains("from {least} to {most},") and mistake.ends_with("not `{number}`")
+  }
 }

@@ -37,12 +37,16 @@ holding 333332 > mission
 grep -qF 'Entries: 666669 of 1000000 (333331 removed)' out
 tail -n 1 out | grep -q '^666669  land '
 
-holding 333333 > mission
-code=0
-"$PROGRAM" --aircraft aircraft --wind 45/10 mission > out 2> err || code=$?
-[ "$code" = 1 ]
-[ ! -s out ]
-grep -qF 'expands to more than 1,000,000 entries' err
+# One more entry is too many, and so is one more lap.
+awk '{ print } /lights on/ { print }' mission > one_more_entry
+holding 333333 > one_more_lap
+for file in one_more_entry one_more_lap; do
+  code=0
+  "$PROGRAM" --aircraft aircraft --wind 45/10 "$file" > out 2> err || code=$?
+  [ "$code" = 1 ]
+  [ ! -s out ]
+  grep -qF 'expands to more than 1,000,000 entries' err
+done
 
 # A thousand legs, each with ten thousand sites to choose from, out to the edge of the map.
 awk 'BEGIN { for (n = 1; n <= 10000; n++) print "site s" n, n * 1000, -n * 1000, 0 }' > sites
