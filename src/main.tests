@@ -154,6 +154,20 @@ test "wrong input exits with 2" with scenarios {
   })
 }
 
+// On a terminal, such a name could erase or rewrite the numbers that are being reviewed.
+test "a name's control characters are never printed" with scenarios {
+  name = "x\u{1b}[2J"
+  (place, exit_code) = each(("0 100 1500", 0), ("0 900000 1500", 1), ("0 0 {name}", 2))
+  with_tool(() => {
+    lines = "site {name} {place};mission {name};launch base parcels 0;fly {name};land base;end"
+    write_file("m", lines.replace(";", "\n"))
+    run = run_command("--aircraft aircraft --wind 0/0 network m")
+    printed = run.stdout + run.stderr
+    expect Int(run.exit_code) == exit_code
+    expect printed.contains("[2J") and not printed.contains("\u{1b}")
+  })
+}
+
 test "a list that can't be written exits with 3" with scenarios {
   with_tool(() => {
     expect run_steps("").exit_code == 0
