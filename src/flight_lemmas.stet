@@ -54,7 +54,6 @@ pub proof fn more_time_is_enough(
   }
 
   if time <= longer and is_enough_time(time, east, north, speed, drift) {
-    flights_scale(longer - time, 1, 0, 0, speed, drift)
     flights_add(time, east, north, longer - time, 0, 0, speed, drift)
   }
 }
