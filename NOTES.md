@@ -24,4 +24,6 @@ SPEC.md is a short brief, so each of these was decided here. The owner should co
 - A mission may land with parcels still on board, but can't deliver more than it launched with.
 - The time of a leg comes from its distance over the ground. No rate of climb or turning circle is checked, and a leg straight up costs only its climb.
 - A refusal names the first problem. Its entry number is the one in the shortened list.
+- A refusal's shortfall is rounded up to a tenth of a Wh, and a time up to a second.
+- Control characters in a name are replaced when it's printed, so that they can't rewrite the list on a terminal.
 - Numbers outside these ranges are mistakes: coordinates within 10,000 km of the grid's origin, altitudes within 20 km of sea level, airspeeds of 1 to 200 m/s, winds up to 200 m/s, energies up to 100,000 Wh, and powers of 1 W to 1 MW.

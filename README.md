@@ -59,14 +59,30 @@ A corridor, a pattern or an approach can be split into choices by these lines. T
 These are proved, for any expanded mission, energy table and wind:
 
 - Shortening keeps the path, the drops and the landing, in order and with the same settings for each. It never lengthens the list.
-- Each predicted reserve is just what the table gives, with each leg's time rounded up to a millisecond, and none is below the required reserve.
-- Every leg has a fallback among the sites. From any point of the leg, the aircraft can fly straight there and land with the required reserve.
-- An accepted list fits the aircraft, and no list is written unless the mission was accepted.
+- Each predicted reserve is just what the table gives, with each leg's time rounded up to a millisecond, and none is below the required reserve. Every leg is flown faster than the wind.
+- Every leg has a fallback among the sites. From any point of the leg, the aircraft can fly straight there and land with the required reserve. No other site leaves more from the end of the leg.
+- An accepted list fits the aircraft.
+- A shortened list is refused only if it doesn't fit, or no choice of fallbacks would keep those rules.
 
-These are only tested:
+These are proved of the command around that:
 
-- Reading the files, expanding the mission, and printing the list.
-- Turning the wind into east and north parts, to the nearest mm/s. The proofs start from those parts.
-- That no redundant entry is left, that the fallback is the best one, and that a safe mission isn't refused. Generated missions are compared with independent models.
+- The aircraft's file and the mission files are the ones that were named, in order. The aircraft, the sites and the mission that are read from them, and the wind, reach the expansion and the planning unchanged.
+- The expanded mission has the launch and the parcels that were read, and ends by flying to its landing site and landing.
+- The table has a row for each entry of the plan, in order. Each row after the launch has that entry's number, words, position and fallback. Every reserve is the plan's, rounded down to a tenth of a Wh.
+- That table ends the text that's written, which is written once, and only if the mission was accepted. Given a valid command line that doesn't ask for help, the exit code is 0 just when the write succeeded. It's 1 for a refused mission.
+
+The proofs stop there. These are only tested:
+
+- Reading the words of the files and of `--wind`.
+- The rest of the expansion: corridors, holds, approaches, their settings, and the choices by wind. The sum that places an offset is proved, but not what's given to it.
+- Turning the wind into east and north parts, to the nearest mm/s. The proofs start from those parts, and the test tries every wind that can be given.
+- That no redundant entry is left, and that the first of equal fallbacks is chosen.
+- The *Time* column, the launch's name, the summary, the headings and the layout.
+- What a refusal says. Rounding its shortfall up is proved, but not which shortfall is printed.
+- That no input crashes the program.
+
+Generated aircraft, winds and missions, which use the whole language, are run through the command. Every word that it prints, but for the count of removed entries, is compared with an independent model's (src/review.tests). A second model flies printed lists in the unrounded wind, and diverts from points along each leg (src/model.tests).
+
+One thing that the proofs use is checked at run time: that the wind's parts come to at most 1 mm/s more than its speed.
 
 The tool knows nothing of terrain, airspace or gusts. [NOTES.md](NOTES.md) lists what it assumes.
