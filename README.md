@@ -79,7 +79,7 @@ The proofs stop there. These are only tested:
 - That no redundant entry is left, and that the first of equal fallbacks is chosen.
 - The *Time* column, the launch's name, the summary, the headings and the layout.
 - What a refusal says. Rounding its shortfall up is proved, but not which shortfall is printed.
-- That no input crashes the program.
+- That a well-written mission gets as far as being planned, and that no input crashes the program.
 
 Generated aircraft, winds and missions, which use the whole language, are run through the command. Every word that it prints, but for the count of removed entries, is compared with an independent model's (src/review.tests). A second model flies printed lists in the unrounded wind, and diverts from points along each leg (src/model.tests).
 
