@@ -117,6 +117,20 @@ test "a shortfall is rounded up, so a refusal is never 0.0 Wh short" with scenar
   })
 }
 
+// Each flies straight into a wind from the north-east, whose east and north parts are irrational.
+test "a mission that misses its reserve in the wind as given is refused" with scenarios {
+  // 57,289.8 m at 18.6 m/s and 450 W takes 385.01 Wh, and 322.4 m at 0.1 m/s and 432 W 386.93 Wh.
+  (speed, wind, metres, shortfall) = each((25, "6.4", 40_510, "0.1"), (20, "19.9", 228, "2.0"))
+  with_tool(() => {
+    change_aircraft("default speed 25", "default speed {speed}")
+    sites = "site a 0 0 0\nsite b {metres} {metres} 0"
+    write_file("m", "{sites}\nmission m\nlaunch a parcels 1\nland b\nend")
+    expect run_command("--aircraft aircraft --wind 45/{wind} m") == refused(
+      "entry 2 (fly b): no fallback is in reach; the best, b, is {shortfall} Wh short of the 100 Wh reserve"
+    )
+  })
+}
+
 test "a launch or a landing that breaks the reserve is refused" with scenarios {
   with_tool(() => {
     change_aircraft("battery 500", "battery 108.77")
