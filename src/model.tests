@@ -15,9 +15,11 @@ data Weather { from: Degrees, speed: Breeze }
 data Point { east: F64, north: F64, altitude: F64 }
 data Drone { at: Point, speed: Int, parcels: Int, charge: F64 }
 
-// The program rounds the wind to 1 mm/s and each time up to 1 ms, which is worth less than this
-// many Wh.
+// The program's rounding of the wind and of each time may cost a mission up to this many Wh.
 const slack = 0.06
+
+// It may never gain any. This only allows for the model's own floats.
+const noise = 1e-9
 
 fn Spot.words(self) -> Text { "{@east * 1000} {@north * 1000} {@height * 100}" }
 
@@ -89,7 +91,7 @@ fn worst_reserve(sites: [Spot], visits: [Visit], wind: Weather) -> F64 {
 }
 
 fn expect_rounded_down(printed: Str, energy: F64) {
-  expect -slack <= energy - number(printed) <= 0.1 + slack
+  expect -noise <= energy - number(printed) <= 0.1 + slack
 }
 
 fn expect_safe_list(list: Str, sites: [Spot], visits: [Visit], wind: Weather) {
@@ -112,7 +114,7 @@ fn expect_safe_list(list: Str, sites: [Spot], visits: [Visit], wind: Weather) {
           }
 
           expect drone.flown_to(on_the_way, wind).reserve_at(site, wind)
-            >= number(reserve_there) - slack
+            >= number(reserve_there) - noise
         }
 
         drone = drone.flown_to(to, wind)
@@ -139,7 +141,7 @@ test "a mission is refused just when it's unsafe, and its list is safe to fly" (
     write_file("m", mission_text(sites, visits))
     run = run_command("--aircraft a --wind {wind.from}/{wind.speed} m")
     if run.exit_code == 0 {
-      expect worst_reserve(sites, visits, wind) >= 100.0 - slack
+      expect worst_reserve(sites, visits, wind) >= 100.0 - noise
       expect_safe_list(run.stdout, sites, visits, wind)
     } else {
       expect worst_reserve(sites, visits, wind) < 100.0 + slack

@@ -49,22 +49,40 @@ test "the shortest and the longest flights" {
 type Metres = Int where -100_000 <= it <= 100_000
 type Breeze = Int where 0 <= it <= 200  // Tenths of a m/s.
 
+// The milliseconds that a flight takes in the unrounded wind.
+fn triangle_time(east: Int, north: Int, airspeed: Int, from: Int, tenths: Int) -> F64 {
+  wind = F64(tenths) / 10.0
+  off_the_nose = F64(from).to_radians() - F64(east).atan2(F64(north))
+  crosswind = wind * off_the_nose.sin()
+  ground_speed = (F64(airspeed).powi(2) - crosswind.powi(2)).sqrt() - wind * off_the_nose.cos()
+  F64(east * east + north * north).sqrt() / ground_speed * 1000.0
+}
+
 test "agrees with the navigator's wind triangle" (
   east: Metres,
   north: Metres,
   from: Bearing,
   breeze: Breeze,
 ) {
-  wind = F64(breeze) / 10.0
-  off_the_nose = F64(from).to_radians() - F64(east).atan2(F64(north))
-  crosswind = wind * off_the_nose.sin()
-  ground_speed = (25.0 * 25.0 - crosswind * crosswind).sqrt() - wind * off_the_nose.cos()
-  expected = F64(east * east + north * north).sqrt() / ground_speed * 1000.0
-
-  time = time_to(east, north, "{from}/{wind.to_fixed(1)}") else panic("the wind is slow enough")
+  expected = triangle_time(east, north, 25, from, breeze)
+  time = time_to(east, north, "{from}/{Tenths.units(breeze)}") else panic("the wind is slow enough")
 
   // The wind is rounded by under 1 mm/s, and the ground speed is at least 5 m/s.
   expect (F64(time) - expected).abs() <= 1.0 + expected / 5000.0
+}
+
+test "no flight is timed as shorter than it is in the wind as given" (
+  to: Position,
+  airspeed: Airspeed,
+  from: Bearing,
+  lead: u16,
+) {
+  tenths = 10 * airspeed - 1 - Int(lead) % (10 * airspeed)
+  drift = Wind(from, Tenths.units(tenths)).drift
+  time = flight_time(origin, to, airspeed, drift) else panic("the wind is slow enough")
+
+  // The factor only allows for the triangle's own floats.
+  expect F64(time) >= triangle_time(to.east, to.north, airspeed, from, tenths) * (1.0 - 1e-11)
 }
 
 test "a sector holds the bearings that a clockwise walk passes" (first: Bearing, last: Bearing) {
