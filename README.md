@@ -27,6 +27,8 @@ The exit code is 0 for a list, 1 for a refused mission, 2 for a mistake in the i
 ## The aircraft's file
 [examples/aircraft.txt](examples/aircraft.txt) shows every line, and all are required. A leg costs its time in the wind at the table's power for its airspeed, plus the metres that it climbs. Descending gives nothing back. The `loaded` figures apply while any parcel is on board. A leg is refused if its speed has no row, or isn't faster than the wind.
 
+Each time is rounded up to a millisecond. Unless the wind is calm, or from due north, east, south or west, its east and north parts are rounded to the nearest 0.01 mm/s, and that much airspeed is kept back to make up for it.
+
 ## Mission files
 The files are read in order, so a shared [network](examples/network.txt) can come before the day's [mission](examples/nyanza.txt). A name is one word, and has to be defined before it's used. `#` begins a comment. Positions are whole metres on a map grid, and altitudes are above sea level.
 
@@ -59,7 +61,8 @@ A corridor, a pattern or an approach can be split into choices by these lines. T
 These are proved, for any expanded mission, energy table and wind:
 
 - Shortening keeps the path, the drops and the landing, in order and with the same settings for each. It never lengthens the list.
-- Each predicted reserve is just what the table gives, with each leg's time rounded up to a millisecond, and none is below the required reserve. Every leg is flown faster than the wind.
+- Each predicted reserve is just what the table gives for the legs' times, and none is below the required reserve. Every leg is flown faster than the wind.
+- No flight is timed as shorter than it is, and none as longer than the rounding above makes it.
 - Every leg has a fallback among the sites. From any point of the leg, the aircraft can fly straight there and land with the required reserve. No other site leaves more from the end of the leg.
 - An accepted list fits the aircraft.
 - A shortened list is refused only if it doesn't fit, or no choice of fallbacks would keep those rules.
@@ -75,14 +78,14 @@ The proofs stop there. These are only tested:
 
 - Reading the words of the files and of `--wind`.
 - The rest of the expansion: corridors, holds, approaches, their settings, and the choices by wind. The sum that places an offset is proved, but not what's given to it.
-- Turning the wind into east and north parts, to the nearest mm/s. The proofs start from those parts, and the test tries every wind that can be given.
+- Turning the wind into east and north parts, with no more error than the airspeed that's kept back. The proofs start from those parts, and the test tries every wind that can be given.
 - That no redundant entry is left, and that the first of equal fallbacks is chosen.
 - The *Time* column, the launch's name, the summary, the headings and the layout.
 - What a refusal says. Rounding its shortfall up is proved, but not which shortfall is printed.
 - That a well-written mission gets as far as being planned, and that no input crashes the program.
 
-Generated aircraft, winds and missions, which use the whole language, are run through the command. Every word that it prints, but for the count of removed entries, is compared with an independent model's (src/review.tests). A second model flies printed lists in the unrounded wind, and diverts from points along each leg (src/model.tests).
+Generated aircraft, winds and missions, which use the whole language, are run through the command. Every word that it prints, but for the count of removed entries, is compared with an independent model's (src/review.tests). A second model flies printed lists in the unrounded wind, and diverts from points along each leg. It never finds less energy than a list promised (src/model.tests).
 
-One thing that the proofs use is checked at run time: that the wind's parts come to at most 1 mm/s more than its speed.
+One thing that the proofs use is checked at run time: that the wind's parts come to at most 0.01 mm/s more than its speed.
 
 The tool knows nothing of terrain, airspace or gusts. [NOTES.md](NOTES.md) lists what it assumes.

@@ -109,18 +109,19 @@ fn entries_of(defaults: Mode, moves: [Move]) -> List<Entry> {
 }
 
 // The wind triangle gives a t² + 2 b t = c. Its root is worked out in floats, and the last
-// millisecond is settled in whole numbers.
+// millisecond is settled in whole numbers. Speeds are in hundredths of a mm/s.
 fn milliseconds(from: Point, to: Point, speed: Int, wind: Weather) -> Int {
   towards = F64(wind.from + 180).to_radians()
-  wind_east = nearest(F64(wind.tenths * 100) * towards.sin())
-  wind_north = nearest(F64(wind.tenths * 100) * towards.cos())
+  wind_east = nearest(F64(wind.tenths * 10_000) * towards.sin())
+  wind_north = nearest(F64(wind.tenths * 10_000) * towards.cos())
   (east, north) = (to.east - from.east, to.north - from.north)
-  a = (speed * 1000).pow(2) - wind_east.pow(2) - wind_north.pow(2)
+  kept_back = if wind.tenths == 0 or wind.from is 0 | 90 | 180 | 270 | 360 { 0 } else { 1 }
+  a = (speed * 100_000 - kept_back).pow(2) - wind_east.pow(2) - wind_north.pow(2)
   b = east * wind_east + north * wind_north
   c = east.pow(2) + north.pow(2)
   root = ((F64(b).powi(2) + F64(a) * F64(c)).sqrt() - F64(b)) / F64(a)
-  time = nearest(root * 1e6)
-  is_enough = (i128(a) * time + i128(b) * 2_000_000) * time >= i128(c) * 1_000_000_000_000
+  time = nearest(root * 1e8)
+  is_enough = (i128(a) * time + i128(b) * 200_000_000) * time >= i128(c) * 10_000_000_000_000_000
   if is_enough { time } else { time + 1 }
 }
 

@@ -6,7 +6,14 @@ pub type Bearing = Int where 0 <= it <= 360  // Degrees clockwise from north.
 pub type Tenths = Decimal(1)
 pub type WindSpeed = Tenths where 0 <= it <= 200  // m/s
 
-// The wind as a forecast gives it. `from` is where it comes from. Rounding adds less than 1 mm/s to
+// A speed's unit is a hundredth of a mm/s. In a much finer one, `arrives` would overflow.
+const metre_per_second = 100_000
+const tenth_per_second = metre_per_second / 10
+
+// A distance's unit is how far that speed goes in a millisecond.
+pub const metre = metre_per_second * 1000
+
+// The wind as a forecast gives it. `from` is where it comes from. Rounding adds less than a unit to
 // the drift. Proofs can't follow the floats, so that's checked when a wind is made.
 pub type Wind {
   pub readonly from: Bearing,
@@ -14,12 +21,18 @@ pub type Wind {
   pub readonly drift: Drift,
 }
   where drift.east * drift.east + drift.north * drift.north
-    <= (speed.units * 100 + 1) * (speed.units * 100 + 1)
+    <= (speed.units * tenth_per_second + 1) * (speed.units * tenth_per_second + 1)
 
-// This is the only use of floats. Each part of the drift is rounded to the nearest mm/s.
+// This is the only use of floats. Each part of the drift is rounded to the nearest unit.
 pub fn Wind.new(from: Bearing, speed: WindSpeed) -> Wind {
   angle = F64(from).to_radians()
-  drift = Drift { east: component(speed, -angle.sin()), north: component(speed, -angle.cos()) }
+  is_exact = speed == 0 or from % 90 == 0
+  drift = Drift {
+    east: component(speed, -angle.sin()),
+    north: component(speed, -angle.cos()),
+    margin: if is_exact { 0 } else { 1 },
+  }
+
   Wind { from, speed, drift }
 }
 
@@ -30,9 +43,16 @@ pub fn Wind.read(text: Str) -> Wind? {
   Wind(bearing, try WindSpeed.of(try Tenths.read(try speed)))
 }
 
+// The airspeed that a flight may count on. The rest is kept back to make up for the drift's
+// rounding.
+pub spec fn usable_speed(speed: Int, drift: Drift) -> Int {
+  speed * metre_per_second - drift.margin
+}
+
 // Whether an aircraft can make headway in every direction.
 pub spec fn outruns(speed: Int, drift: Drift) -> Bool {
-  drift.east * drift.east + drift.north * drift.north < speed * 1000 * speed * 1000
+  usable = usable_speed(speed, drift)
+  drift.east * drift.east + drift.north * drift.north < usable * usable
 }
 
 pub fn Wind.is_slower_than(self, airspeed: Airspeed) -> Bool {
@@ -50,12 +70,15 @@ pub fn WindRange.has(self, wind: Wind) -> Bool {
   (wind.from - @first).floor_mod(360) <= width and wind.speed <= @max_speed
 }
 
-// Which way the air moves, in mm/s.
-type Component = Int where -200_000 <= it <= 200_000
-pub data Drift { east: Component, north: Component }
+const max_component = 200 * metre_per_second
+type Component = Int where -max_component <= it <= max_component
+type Margin = Int where 0 <= it <= 1
+
+// Which way the air moves. The wind as it was given is no further from this than `margin`.
+pub data Drift { east: Component, north: Component, margin: Margin }
 
 fn component(speed: WindSpeed, share: F64) -> Component {
-  (F64(speed.units * 100) * share).round().to_int(-200_000, 200_000)
+  (F64(speed.units * tenth_per_second) * share).round().to_int(-max_component, max_component)
     else panic("a part of the wind is no faster than the whole")
 }
 
@@ -64,12 +87,11 @@ pub const longest_flight = 360_000_000_000
 pub type Milliseconds = Int where 0 <= it <= longest_flight
 
 // Whether `time` is enough to get `east` and `north` metres over the ground. The air carries the
-// aircraft some of the way, and it has to fly the rest through the air. Both sides are in square
-// micrometres.
+// aircraft some of the way, and it has to fly the rest through the air.
 pub spec fn is_enough_time(time: Int, east: Int, north: Int, speed: Int, drift: Drift) -> Bool {
-  air_east = east * 1_000_000 - drift.east * time
-  air_north = north * 1_000_000 - drift.north * time
-  range = speed * 1000 * time
+  air_east = east * metre - drift.east * time
+  air_north = north * metre - drift.north * time
+  range = usable_speed(speed, drift) * time
   time >= 0 and air_east * air_east + air_north * air_north <= range * range
 }
 
@@ -92,9 +114,9 @@ fn arrives(
 ) -> Bool {
   claim result == arrives_within(time, from, to, speed, drift)
 
-  air_east = i128((to.east - from.east) * 1_000_000 - drift.east * time)
-  air_north = i128((to.north - from.north) * 1_000_000 - drift.north * time)
-  range = i128(speed * 1000 * time)
+  air_east = i128((to.east - from.east) * metre - drift.east * time)
+  air_north = i128((to.north - from.north) * metre - drift.north * time)
+  range = i128((speed * metre_per_second - drift.margin) * time)
   air_east * air_east + air_north * air_north <= range * range
 }
 

@@ -20,13 +20,17 @@ test "a wind is named for where it comes from" {
   expect time_to(6000, 0, "270/5") == 200_000
 }
 
-test "every wind's parts are the nearest mm/s" {
+test "every wind's parts are the nearest hundredth of a mm/s, and its margin covers the rest" {
   for from in 0..=360 {
     towards = F64(from + 180).to_radians()
     for tenths in 0..=2000 {
       drift = Wind(from, Tenths.units(tenths)).drift
-      expect (F64(drift.east) - F64(tenths * 100) * towards.sin()).abs() <= 0.5
-      expect (F64(drift.north) - F64(tenths * 100) * towards.cos()).abs() <= 0.5
+      east_error = F64(drift.east) - F64(tenths * 10_000) * towards.sin()
+      north_error = F64(drift.north) - F64(tenths * 10_000) * towards.cos()
+      expect east_error.abs() <= 0.5 and north_error.abs() <= 0.5
+
+      // The addition only allows for this test's own floats.
+      expect east_error.hypot(north_error) <= F64(drift.margin) + 1e-7
     }
   }
 }
@@ -43,7 +47,7 @@ test "the shortest and the longest flights" {
   far = Position { east: 10_000_000, north: 10_000_000, altitude: 0 }
   other = Position { east: -10_000_000, north: -10_000_000, altitude: 0 }
   expect flight_time(far, other, 200, Wind(225, 200).drift) is none
-  expect flight_time(far, other, 1, Drift { east: 0, north: 0 }) == 28_284_271_248
+  expect flight_time(far, other, 1, Wind(0, 0).drift) == 28_284_271_248
 }
 
 type Metres = Int where -100_000 <= it <= 100_000
@@ -67,8 +71,8 @@ test "agrees with the navigator's wind triangle" (
   expected = triangle_time(east, north, 25, from, breeze)
   time = time_to(east, north, "{from}/{Tenths.units(breeze)}") else panic("the wind is slow enough")
 
-  // The wind is rounded by under 1 mm/s, and the ground speed is at least 5 m/s.
-  expect (F64(time) - expected).abs() <= 1.0 + expected / 5000.0
+  // The rounding and its margin cost under 0.03 mm/s, and the ground speed is at least 5 m/s.
+  expect (F64(time) - expected).abs() <= 1.0 + expected / 150_000.0
 }
 
 test "no flight is timed as shorter than it is in the wind as given" (
