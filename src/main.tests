@@ -168,6 +168,13 @@ test "wrong input exits with 2" with scenarios {
   })
 }
 
+test "a step that follows a comment and a lone CR isn't silently left out" with scenarios {
+  with_tool(() => {
+    expect run_steps("fly bridge # then climb\rfly ridge")
+      == mistaken("m:3: this has a line break, U+000D, that isn't LF or CR LF")
+  })
+}
+
 // On a terminal, such a name could erase or rewrite the numbers that are being reviewed.
 test "a name's control characters are never printed" with scenarios {
   name = "x\u{1b}[2J"
