@@ -26,4 +26,5 @@ SPEC.md is a short brief, so each of these was decided here. The owner should co
 - A refusal names the first problem. Its entry number is the one in the shortened list.
 - A refusal's shortfall is rounded up to a tenth of a Wh, and a time up to a second.
 - Control characters in a name are replaced when it's printed, so that they can't rewrite the list on a terminal.
+- A file's lines end with LF or CR LF. Any other line break within a line, such as a lone CR, is a mistake, even in a comment, since editors disagree on whether it begins a new line.
 - Numbers outside these ranges are mistakes: coordinates within 10,000 km of the grid's origin, altitudes within 20 km of sea level, airspeeds of 1 to 200 m/s, winds up to 200 m/s, energies up to 100,000 Wh, and powers of 1 W to 1 MW.

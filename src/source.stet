@@ -8,13 +8,28 @@ pub data Mistake { location: Text, message: Text }
 
 pub data Line { location: Text, words: List<Text> }
 
+// Some editors begin a line at each of these and others don't, so what follows one in a comment
+// could be meant as a step or as more of the comment.
+fn is_unusual_break(char: Char) -> Bool {
+  char is '\r' | '\u{b}' | '\u{c}' | '\u{85}' | '\u{2028}' | '\u{2029}'
+}
+
 // Returns the lines that have any words.
 pub fn Source.lines(self) -> List<Line> {
   var lines = List<Line>()
   for index, text in @text.trim_prefix("\u{feff}").lines() {
+    location = "{@name}:{index + 1}"
+    if text.trim().chars.first_where(is_unusual_break) is some(char) {
+      number = Int(char).hex(4).upper_ascii()
+      fail Mistake {
+        location,
+        message: "this has a line break, U+{number}, that isn't LF or CR LF",
+      }
+    }
+
     (code, _) = text.cut('#')
     words: List<Text> = code.words().map(word => "{word}")
-    if not words.is_empty() { lines.push(Line { location: "{@name}:{index + 1}", words }) }
+    if not words.is_empty() { lines.push(Line { location, words }) }
   }
 
   lines
