@@ -92,3 +92,15 @@ test "a leg is refused if the table can't cost it" {
     :out_of_range,
   )
 }
+
+fn hop_at(speed: Airspeed) -> Route {
+  Route { launch: base, parcels: 0, entries: [:set(:speed(speed)), :act(:land)] }
+}
+
+test "a landing's missing row is named before the wind, and the wind before its reserve" {
+  var day = conditions(wind: Wind(0, 22))
+  day.aircraft.reserve = 486 * watt_hour
+  expect day.plan(hop_at(21)) fails Refusal.at_entry(3, _, :unknown_speed(21))
+  expect day.plan(hop_at(20)) fails Refusal.at_entry(3, _, :wind_too_strong(20))
+  expect day.plan(hop_at(25)) fails Refusal.at_entry(3, _, :low_reserve(_))
+}
