@@ -1,11 +1,20 @@
 // Joins the passes that stand between an expanded mission and its list.
 import ./diversion { is_never_stranded, safe_plans_never_strand }
 import ./plan { Conditions, Plan, is_as_good, start_of }
-import ./route { Route, moves }
+import ./route { Route, moves, state_after }
 import ./shorten { is_same_flight, shorten }
 
 // `route` is the shortened one, and `plan` has a row for each of its entries.
 pub data Compiled { route: Route, plan: Plan }
+
+// Whether every leg, drop and landing has a speed that's in the table, and is faster than the wind.
+// It names no part of the planner's own rule.
+spec fn keeps_to_flyable_speeds(day: Conditions, route: Route) -> Bool {
+  every at, entry in route.entries {
+    speed = state_after(start_of(route, day.aircraft), route.entries[..at]).settings.speed
+    entry is :set(_) or day.aircraft.power.has(speed) and day.wind.speed.units < 10 * speed
+  }
+}
 
 // The list is shortened first, so that the fallbacks are for the legs that are really flown.
 pub fn compile(day: Conditions, full: Route) -> Compiled {
@@ -24,6 +33,9 @@ pub fn compile(day: Conditions, full: Route) -> Compiled {
   claim if succeeds { is_never_stranded(day, result.plan, result.route) } by {
     safe_plans_never_strand(day, result.plan, result.route)
   }
+
+  // The aircraft is never told to do anything at a speed that it can't fly.
+  claim if succeeds { keeps_to_flyable_speeds(day, result.route) }
 
   // A mission is refused only if its shortened list has no safe plan at all.
   spec short = Route { ..full, entries: shorten(start, full.entries) }

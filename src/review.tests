@@ -161,8 +161,8 @@ fn Craft.keep_reserve(self, charge: Int, subject: Str) {
   fail Refused { message: "{subject} {amount} Wh short of the {watt_hours(@reserve)} Wh reserve" }
 }
 
-// Flies a leg, and returns its fallback's cells. `entry` is how a refusal begins.
-fn Drone.fly_leg(edit self, to: Point, speed: Int, sites: [Spot], entry: Str) -> Text {
+// `entry` is how a refusal begins.
+fn Drone.keep_airspeed(self, speed: Int, entry: Str) {
   if not @craft.watts.has(speed) {
     fail Refused { message: "{entry}: the energy table has no row for {speed} m/s" }
   }
@@ -171,7 +171,11 @@ fn Drone.fly_leg(edit self, to: Point, speed: Int, sites: [Spot], entry: Str) ->
     wind = "the wind, at {tenths_text(@wind.tenths)} m/s"
     fail Refused { message: "{entry}: {wind}, is as fast as the aircraft, at {speed} m/s" }
   }
+}
 
+// Flies a leg, and returns its fallback's cells.
+fn Drone.fly_leg(edit self, to: Point, speed: Int, sites: [Spot], entry: Str) -> Text {
+  @keep_airspeed(speed, entry)
   @fly(to, speed)
   best = sites.sorted_by(site => -@charge_after_diverting(site, speed))[0]
   left = @charge_after_diverting(best, speed)
@@ -192,11 +196,13 @@ fn rows_of(draft: Draft, craft: Craft, wind: Weather, entries: [Entry]) -> List<
         fallback = drone.fly_leg(to.at, mode.speed, draft.sites, "entry {number} (fly {to.name})")
         rows.push("{number} fly {to.name} {drone.cells()} {fallback}")
       }
-      :move(Move { deed: :drop, .. }) => {
+      :move(Move { deed: :drop, mode }) => {
+        drone.keep_airspeed(mode.speed, "entry {number} (drop)")
         drone.parcels -= 1
         rows.push("{number} drop {drone.cells()}")
       }
-      :move(Move { deed: :land, .. }) => {
+      :move(Move { deed: :land, mode }) => {
+        drone.keep_airspeed(mode.speed, "entry {number} (land)")
         drone.charge -= millijoules * craft.landing
         craft.keep_reserve(drone.charge, "entry {number} (land): this ends")
         rows.push("{number} land {drone.cells()}")
@@ -272,6 +278,11 @@ test "the cases are mostly accepted, and reach each kind of refusal" with scenar
       "no choice", "accepts", "the launch", "no row", "as fast as", "no fallback", "this ends",
     ] {
       expect errors.any(error => error.contains(reason))
+    }
+
+    for action in ["drop", "land"] {
+      expect errors.any(error => error.contains("({action}): the energy table"))
+      expect errors.any(error => error.contains("({action}): the wind"))
     }
   })
 }
