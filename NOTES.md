@@ -10,8 +10,7 @@ SPEC.md is a short brief, so each of these was decided here. The owner should co
 5. **Which settings does the aircraft have?** Airspeed and lights. It's taken to launch with the defaults in its file, so the list doesn't repeat those.
 6. **Is one wind enough?** The day's wind is taken to be the same everywhere and at every height, with no gusts, and exactly as given. A 115 km flight that's accepted into a wind of 6 m/s would land 31 Wh short of its reserve in one of 7. Should the tool add a margin to the forecast?
 7. **How steeply can the aircraft climb and descend?** The table doesn't say, so there's no limit. A leg's time comes from its distance over the ground, and no turning circle is checked. A leg 7,200 m straight up takes no time and costs only its climb, and the way down is free, so a steep leg or diversion may cost more than is listed.
-8. **Does the speed at a drop or at the landing need a row in the table?** Not now, since only legs are costed by speed. So `speed 2`, mistyped for 20 just before a `drop`, goes into the list, even in a wind of 10 m/s. It could be refused, as it is on a leg.
-9. **Which settings should a landing have?** The mission's own. If a corridor with `speed 20` and `lights on` ends at the landing site, the list goes back to `speed 28` and `lights off` just before `land`, which takes two entries. The landing could keep the last leg's settings.
+8. **Which settings should a landing have?** The mission's own. If a corridor with `speed 20` and `lights on` ends at the landing site, the list goes back to `speed 28` and `lights off` just before `land`, which takes two entries. The landing could keep the last leg's settings.
 
 ## Rules that must always hold
 1. Shortening the list never changes the path that the aircraft flies, or where it drops and lands.
@@ -19,13 +18,15 @@ SPEC.md is a short brief, so each of these was decided here. The owner should co
 3. From anywhere on any leg, the aircraft can reach that leg's fallback and land with the required reserve.
 4. The list never promises more energy than the table allows.
 5. A list is never longer than the aircraft accepts.
-6. A mission that breaks one of these is refused, and no part of its list is written.
+6. No accepted list has the aircraft fly, drop or land at a speed that's missing from its table, or that isn't faster than the wind.
+7. A mission that breaks one of these is refused, and no part of its list is written.
 
 ## Other rules
 - A mission is refused if it expands to more than a million entries before it's shortened, or nests corridors more than 100 deep. Otherwise a few lines could exhaust memory.
 - A point is only removed if it's exactly on the straight line between its neighbours, in height too. There's no tolerance.
 - A mission may land with parcels still on board, but can't deliver more than it launched with.
-- A refusal names the first problem. Its entry number is the one in the shortened list.
+- A refusal names the first entry with a problem, by its number in the shortened list. Within an entry, a missing row comes first, then the wind, then the reserve.
+- A speed that's overridden before any leg, drop or landing is removed, even if it couldn't be flown.
 - A refusal's shortfall is rounded up to a tenth of a Wh, and a time up to a second.
 - Control characters in a name are replaced when it's printed, so that they can't rewrite the list on a terminal.
 - A file's lines end with LF or CR LF. Any other line break within a line, such as a lone CR, is a mistake, even in a comment, since editors disagree on whether it begins a new line.

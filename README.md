@@ -25,7 +25,7 @@ The wind is where it comes from, in degrees, and its speed in m/s. The list goes
 The exit code is 0 for a list, 1 for a refused mission, 2 for a mistake in the input, and 3 if the list couldn't be written.
 
 ## The aircraft's file
-[examples/aircraft.txt](examples/aircraft.txt) shows every line, and all are required. A leg costs its time in the wind at the table's power for its airspeed, plus the metres that it climbs. Descending gives nothing back. The `loaded` figures apply while any parcel is on board. A leg is refused if its speed has no row, or isn't faster than the wind.
+[examples/aircraft.txt](examples/aircraft.txt) shows every line, and all are required. A leg costs its time in the wind at the table's power for its airspeed, plus the metres that it climbs. Descending gives nothing back. The `loaded` figures apply while any parcel is on board. A mission is refused if the speed on a leg, at a drop or at the landing has no row, or isn't faster than the wind.
 
 Each time is rounded up to a millisecond. Unless the wind is calm, or from due north, east, south or west, its east and north parts are rounded to the nearest 0.01 mm/s, and that much airspeed is kept back to make up for it.
 
@@ -61,7 +61,8 @@ A corridor, a pattern or an approach can be split into choices by these lines. T
 These are proved, for any expanded mission, energy table and wind:
 
 - Shortening keeps the path, the drops and the landing, in order and with the same settings for each. It never lengthens the list.
-- Each predicted reserve is just what the table gives for the legs' times, and none is below the required reserve. Every leg is flown faster than the wind.
+- Each predicted reserve is just what the table gives for the legs' times, and none is below the required reserve.
+- The speed on every leg, at every drop and at the landing has a row in the table, and is faster than the wind.
 - No flight is timed as shorter than it is, and none as longer than the rounding above makes it.
 - Every leg has a fallback among the sites. From any point of the leg, the aircraft can fly straight there and land with the required reserve. No other site leaves more from the end of the leg.
 - An accepted list fits the aircraft.

@@ -117,7 +117,11 @@ fn draw_offsets(edit rng: Rng, least: Int) -> List<Line> {
 
 fn draw_pass(edit rng: Rng) -> List<Line> {
   var lines = draw_offsets(edit rng, 1)
-  lines.insert(between(edit rng, 1, lines.size), :drop)
+  at = between(edit rng, 1, lines.size)
+  lines.insert(at, :drop)
+
+  // A drop often has a speed that no leg before it has used.
+  if one_in(edit rng, 2) { lines.insert(at, :speed(pick(edit rng, speeds))) }
   lines
 }
 

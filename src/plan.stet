@@ -32,7 +32,11 @@ pub fn start_of(route: Route, aircraft: Aircraft) -> State {
   State { position: route.launch.position, settings: aircraft.defaults }
 }
 
-// The aircraft is faster than the wind, and the fallback is one of the sites. After the whole leg,
+pub spec fn Conditions.is_safe_speed(self, speed: Airspeed) -> Bool {
+  @aircraft.power.has(speed) and @wind.speed.units < 10 * speed
+}
+
+// The aircraft can fly at its speed, and the fallback is one of the sites. After the whole leg,
 // with the same speed and load, it can still fly there and land with the required reserve.
 pub spec fn Conditions.is_safe_leg(
   self,
@@ -44,7 +48,7 @@ pub spec fn Conditions.is_safe_leg(
 ) -> Bool {
   fallback = leg.fallback
   at_end = State { position: to.position, settings: state.settings }
-  @wind.speed.units < 10 * state.settings.speed
+  @is_safe_speed(state.settings.speed)
     and @aircraft.is_true_trip(leg.trip, state, load, to.position, @wind.drift)
     and @sites.has(fallback.site)
     and @aircraft.is_true_trip(fallback.trip, at_end, load, fallback.site.position, @wind.drift)
@@ -59,8 +63,10 @@ pub spec fn Conditions.is_safe_row(self, row: Row, state: State, load: Load, bef
     :fly(to) => row.leg is some(leg)
       and @is_safe_leg(leg, state, load, to, before)
       and row.reserve == before - leg.trip.energy
-    :act(:land) => row.leg is none and row.reserve == before - @aircraft.landing
-    :act(:drop) | :set(_) => row.leg is none and row.reserve == before
+    :act(action) => row.leg is none
+      and @is_safe_speed(state.settings.speed)
+      and row.reserve == if action is :land { before - @aircraft.landing } else { before }
+    :set(_) => row.leg is none and row.reserve == before
   }
 }
 
@@ -125,6 +131,7 @@ fn Conditions.cheapest_site(self, state: State, load: Load) -> (Place, Trip)? {
 }
 
 fn Conditions.plan_leg(self, state: State, load: Load, to: Place, before: Int) -> Leg {
+  require @aircraft.power.has(state.settings.speed), @wind.is_slower_than(state.settings.speed)
   claim if succeeds { @is_safe_leg(result, state, load, to, before) }
   claim every other: Leg {
     if @is_safe_leg(other, state, load, to, before) {
@@ -132,9 +139,6 @@ fn Conditions.plan_leg(self, state: State, load: Load, to: Place, before: Int) -
     }
   }
 
-  speed = state.settings.speed
-  if not @aircraft.power.has(speed) { fail Reason.unknown_speed(speed) }
-  if not @wind.is_slower_than(speed) { fail Reason.wind_too_strong(speed) }
   trip = @aircraft.trip(state, load, to.position, @wind.drift) else fail Reason.out_of_range
   (site, diversion) =
     @cheapest_site(State { ..state, position: to.position }, load) else fail Reason.out_of_range
@@ -158,6 +162,12 @@ fn Conditions.plan_row(self, entry: Entry, state: State, load: Load, before: Int
         and @is_safe_row(other, state, load, before) {
       succeeds and is_as_good(result, other)
     }
+  }
+
+  if entry is not :set(_) {
+    speed = state.settings.speed
+    if not @aircraft.power.has(speed) { fail Reason.unknown_speed(speed) }
+    if not @wind.is_slower_than(speed) { fail Reason.wind_too_strong(speed) }
   }
 
   row = match entry {
