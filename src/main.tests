@@ -168,6 +168,31 @@ test "wrong input exits with 2" with scenarios {
   })
 }
 
+test "an option that's given twice is a mistake, whatever its values and form" with scenarios {
+  (option, first, second) = each(
+    ("--wind", "090/25", "090/6.5"),
+    ("--wind", "090/6.5", "090/6.5"),
+    ("--aircraft", "worn", "aircraft"),
+    ("--aircraft", "aircraft", "aircraft"),
+  )
+
+  other = if option == "--wind" { "--aircraft aircraft" } else { "--wind 000/0" }
+  (once, again) = ("{option}{each(" ", "=")}{first}", "{option}{each(" ", "=")}{second}")
+  arguments = each(
+    "{once} {again} {other} network m",
+    "{once} {other} {again} network m",
+    "{other} {once} network m {again}",
+  )
+
+  with_tool(() => {
+    write_file("worn", sample_aircraft_file.replace("battery 500", "battery 400"))
+    write_file("m", "mission m\nlaunch base parcels 0\nland strip\nend")
+    run = run_command(arguments)
+    expect run.exit_code == 2 and run.stdout.is_empty()
+    expect run.stderr.contains("{option} was given twice")
+  })
+}
+
 test "a step that follows a comment and a lone CR isn't silently left out" with scenarios {
   with_tool(() => {
     expect run_steps("fly bridge # then climb\rfly ridge")
