@@ -20,6 +20,7 @@ SPEC.md is a short brief, so each of these was decided here. The owner should co
 5. A list is never longer than the aircraft accepts.
 6. No accepted list has the aircraft fly, drop or land at a speed that's missing from its table, or that isn't faster than the wind.
 7. A mission that breaks one of these is refused, and no part of its list is written.
+8. A list is never made from one of two winds or aircraft that were given.
 
 ## Other rules
 - A mission is refused if it expands to more than a million entries before it's shortened, or nests corridors more than 100 deep. Otherwise a few lines could exhaust memory.

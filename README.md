@@ -22,7 +22,7 @@ The wind is where it comes from, in degrees, and its speed in m/s. The list goes
 
 *Reserve* is the Wh left after the entry. *Reserve there* is the least that would be left after landing at the fallback, wherever on the leg to that point the aircraft turned away. Both are rounded down. The fallback is the site that leaves the most from the end of the leg, and of equals the first defined. *Time* is minutes and seconds in the air.
 
-The exit code is 0 for a list, 1 for a refused mission, 2 for a mistake in the input, and 3 if the list couldn't be written.
+The exit code is 0 for a list, 1 for a refused mission, 2 for a mistake in the input, and 3 if the list couldn't be written. Giving `--wind` or `--aircraft` more than once is a mistake, even with the same value.
 
 ## The aircraft's file
 [examples/aircraft.txt](examples/aircraft.txt) shows every line, and all are required. A leg costs its time in the wind at the table's power for its airspeed, plus the metres that it climbs. Descending gives nothing back. The `loaded` figures apply while any parcel is on board. A mission is refused if the speed on a leg, at a drop or at the landing has no row, or isn't faster than the wind.
@@ -77,7 +77,7 @@ These are proved of the command around that:
 
 The proofs stop there. These are only tested:
 
-- Reading the words of the files and of `--wind`.
+- Reading the words of the files and of `--wind`, and refusing a repeated option.
 - The rest of the expansion: corridors, holds, approaches, their settings, and the choices by wind. The sum that places an offset is proved, but not what's given to it.
 - Turning the wind into east and north parts, with no more error than the airspeed that's kept back. The proofs start from those parts, and the test tries every wind that can be given.
 - That no redundant entry is left, and that the first of equal fallbacks is chosen.

@@ -113,7 +113,7 @@ fn main() -> u8 {
   claim cli.read<Options> failed _ or (result == 0) == (io.write_stdout returned _)
   claim if expand failed _ or compile failed _ { result == 1 }
 
-  options = cli.read<Options>("waypoints") catch e { return cli.report(e) }
+  options = cli.read<Options>("waypoints", reject_repeats: true) catch e { return cli.report(e) }
   text = review_text(options) catch e {
     return match e {
       Refused(refused) => complain(1, "refused: {refused.message}")
