@@ -57,6 +57,14 @@ A corridor, a pattern or an approach can be split into choices by these lines. T
     when wind from 45 to 180 up to 12
     otherwise
 
+## What a planner has to allow for
+An accepted mission is only as safe as these assumptions. The figures are for the example's aircraft.
+
+- **A diversion is a straight line.** The tool knows nothing of terrain or airspace, so check that the way from each leg to its fallback is clear. A mission that climbs over a ridge and descends behind it can get a fallback straight back through the ridge.
+- **No slope or turn is limited.** A leg's time comes from its distance over the ground, so one that goes straight up takes no time and costs only its climb. Check that the aircraft can fly each climb, descent and turn. A steep leg or diversion may cost more than is listed.
+- **Every drop is taken to work.** The legs after the last parcel's drop are costed as empty, and only the required reserve covers a stuck parcel. Carrying one for 142 km takes 56 Wh more than is listed. Launching with one parcel more than is delivered costs every leg as loaded.
+- **The wind is exactly as given,** everywhere and at every height, with no gusts. Only the required reserve covers a wrong forecast. Flying 115 km empty into 7 m/s takes 35 Wh more than is listed for 6 m/s.
+
 ## What's proved, and what's tested
 These are proved, for any expanded mission, energy table and wind:
 
@@ -89,4 +97,4 @@ Generated aircraft, winds and missions, which use the whole language, are run th
 
 One thing that the proofs use is checked at run time: that the wind's parts come to at most 0.01 mm/s more than its speed.
 
-The tool knows nothing of terrain, airspace or gusts. [NOTES.md](NOTES.md) lists what it assumes.
+[NOTES.md](NOTES.md) lists the rules that the tool keeps.
