@@ -12,6 +12,9 @@ None.
 6. No accepted list has the aircraft fly, drop or land at a speed that's missing from its table, or that isn't faster than the wind.
 7. A mission that breaks one of these is refused, and no part of its list is written.
 8. A list is never made from one of two winds or aircraft that were given.
+9. No leg of an accepted list, and no straight diversion from any point of a leg to its fallback, enters a zone. Touching is entering.
+10. Shortening never causes a refusal for want of a clear fallback.
+11. Zones change nothing for a mission that has none.
 
 ## Other rules
 - The list is a table for review. The launch, each point, each setting change, each drop and the landing take one entry. A fallback takes none, and is given by name alone.
@@ -21,9 +24,11 @@ None.
 - The aircraft has two settings, airspeed and lights. It launches with the defaults in its file, so the list doesn't repeat those.
 - A landing has the mission's own settings. If a corridor ends at the landing site, its settings are put back before `land`, and it's the mission's speed that has to be flyable there.
 - A mission is refused if it expands to more than a million entries before it's shortened, or nests corridors more than 100 deep. Otherwise a few lines could exhaust memory.
-- A point is only removed if it's exactly on the straight line between its neighbours, in height too. There's no tolerance.
+- A point is only removed if it's exactly on the straight line between its neighbours, in height too. There's no tolerance. It stays if the best clear site for the stretch after it isn't clear for the leg that removing it would make. That site is chosen with the stretch's speed and load, whether or not it has the reserve.
 - A mission may land with parcels still on board, but can't deliver more than it launched with.
-- A refusal names the first entry with a problem, by its number in the shortened list. Within an entry, a missing row comes first, then the wind, then the reserve.
+- A list that's too long is reported first. Otherwise a refusal names the first entry with a problem, by its number in the shortened list. Within an entry, a missing row comes first, then the wind, then a zone on the leg or at the launch, then the reserve or fallback.
+- A leg with no clear fallback in reach is refused by naming the site that it would have with no zones, and the zone that cuts that off. If even that site lacks the reserve, its shortfall is given instead. Of several zones in the way, the first defined is named.
+- A mistake in a zone's outline is reported at its `zone` line, with the corner at fault if there is one. A zone may have the same name as a place or a part.
 - A speed that's overridden before any leg, drop or landing is removed, even if it couldn't be flown.
 - A refusal's shortfall is rounded up to a tenth of a Wh, and a time up to a second.
 - Control characters in a name are replaced when it's printed, so that they can't rewrite the list on a terminal.
