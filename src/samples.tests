@@ -1,6 +1,7 @@
 // Values that several modules' tests use.
 import ./aircraft { Aircraft, Climb, Power, watt_hour }
 import ./route { Place, Position, Settings }
+import ./zone { Corner, Heights, Zone }
 
 // The numbers are round. In still air at 25 m/s, a kilometre costs 5 Wh loaded and 4 Wh empty.
 pub fn sample_aircraft() -> Aircraft {
@@ -21,6 +22,14 @@ pub fn sample_aircraft() -> Aircraft {
 
 pub fn place(name: Str, east: Int, north: Int, altitude: Int = 0) -> Place {
   Place { name, position: Position { east, north, altitude } }
+}
+
+// A rectangular zone, from its south-west corner to its north-east one.
+pub fn block(name: Str, from: (Int, Int), to: (Int, Int), heights: Heights = :all) -> Zone {
+  outline = [from, (to.0, from.1), to, (from.0, to.1)]
+  Zone(name, heights, outline.map(((east, north)) => Corner { east, north })) catch _ {
+    panic("a rectangle is convex")
+  }
 }
 
 pub const sample_aircraft_file = """

@@ -1,0 +1,103 @@
+// Whether a leg or a diversion enters a zone. It's all in whole numbers, with no rounding.
+import ./route { Altitude, Coordinate, Position, max_altitude, max_coordinate }
+import ./zone { Heights, Zone, after }
+
+// The straight ways to a site from every point of a leg fill a triangle. Its corners may be the
+// same, so a leg or a single point is one too.
+pub data Triangle { a: Position, b: Position, c: Position }
+
+// Take the part of the triangle that's at the zone's heights, and look at it from above. It's
+// convex, like the outline, so if the two don't touch, one of them has a side with the other beyond
+// it.
+pub fn Triangle.is_clear_of(self, zone: Zone) -> Bool {
+  (a, b, c) = @depths(zone.heights)
+  if a < 0 and b < 0 and c < 0 { return true }
+
+  for at, from in zone.corners {
+    to = after(zone.corners, at)
+    outward = Direction { east: to.north - from.north, north: from.east - to.east }
+    if @is_beyond(outward, outward.reach(from.east, from.north), zone.heights) { return true }
+  }
+
+  // That part's sides are the triangle's own, and the level line where it leaves those heights.
+  @is_apart(zone, across(@a, @b))
+    or @is_apart(zone, across(@b, @c))
+    or @is_apart(zone, across(@c, @a))
+    or @is_apart(zone, @slope())
+}
+
+type Depth = Int where -2 * max_altitude <= it <= 2 * max_altitude
+
+// How far an altitude is into the closed heights. It's negative outside them.
+fn depth(heights: Heights, altitude: Altitude) -> Depth {
+  match heights {
+    :all => 0
+    :below(top) => top - altitude
+    :above(bottom) => altitude - bottom
+  }
+}
+
+fn Triangle.depths(self, heights: Heights) -> (Depth, Depth, Depth) {
+  (depth(heights, @a.altitude), depth(heights, @b.altitude), depth(heights, @c.altitude))
+}
+
+// A direction on the map. Its length doesn't matter.
+data Direction { east: Component, north: Component }
+const max_component = 8 * max_coordinate * max_altitude
+type Component = Int where -max_component <= it <= max_component
+
+const max_reach: i128 = 2 * i128(max_component) * max_coordinate
+type Reach = i128 where -max_reach <= it <= max_reach
+
+// How far a place is in this direction.
+fn Direction.reach(self, east: Coordinate, north: Coordinate) -> Reach {
+  i128(@east) * east + i128(@north) * north
+}
+
+fn across(from: Position, to: Position) -> Direction {
+  Direction { east: to.north - from.north, north: from.east - to.east }
+}
+
+// The direction that crosses the triangle's level lines at right angles.
+fn Triangle.slope(self) -> Direction {
+  (b_up, c_up) = (@b.altitude - @a.altitude, @c.altitude - @a.altitude)
+  Direction {
+    east: (@b.north - @a.north) * c_up - (@c.north - @a.north) * b_up,
+    north: (@c.east - @a.east) * b_up - (@b.east - @a.east) * c_up,
+  }
+}
+
+// Whether the part that's at the zone's heights is beyond the whole outline, in this direction or
+// the opposite one.
+fn Triangle.is_apart(self, zone: Zone, direction: Direction) -> Bool {
+  var least = direction.reach(zone.corners[0].east, zone.corners[0].north), most = least
+  for corner in zone.corners {
+    reach = direction.reach(corner.east, corner.north)
+    (least, most) = (min(least, reach), max(most, reach))
+  }
+
+  opposite = Direction { east: -direction.east, north: -direction.north }
+  @is_beyond(direction, most, zone.heights) or @is_beyond(opposite, -least, zone.heights)
+}
+
+// Whether all of the part that's at these heights reaches further than the limit.
+fn Triangle.is_beyond(self, direction: Direction, limit: Reach, heights: Heights) -> Bool {
+  (a_depth, b_depth, c_depth) = @depths(heights)
+  a = Clearance { gap: direction.reach(@a.east, @a.north) - limit, depth: a_depth }
+  b = Clearance { gap: direction.reach(@b.east, @b.north) - limit, depth: b_depth }
+  c = Clearance { gap: direction.reach(@c.east, @c.north) - limit, depth: c_depth }
+  a.holds_towards(b, c) and b.holds_towards(c, a) and c.holds_towards(a, b)
+}
+
+// How far a triangle's corner is beyond a line on the map, and how far into a zone's heights.
+data Clearance { gap: Gap, depth: Depth }
+type Gap = i128 where -2 * max_reach <= it <= 2 * max_reach
+
+// Whether the two sides from this corner stay beyond the line until they leave the zone's heights.
+// A side that never leaves them is settled by its two ends.
+fn Clearance.holds_towards(self, one: Clearance, other: Clearance) -> Bool {
+  @depth < 0
+    or @gap > 0
+      and (one.depth >= 0 or one.gap * @depth > @gap * one.depth)
+      and (other.depth >= 0 or other.gap * @depth > @gap * other.depth)
+}
