@@ -54,7 +54,9 @@ fn review_text(options: Options) -> Text {
   claim before compile(day, route) {
     Wind.read(options.wind) == day.wind
       and (any read_aircraft(_) returned aircraft { identical(day.aircraft, aircraft) })
-      and (any read_program(_) returned program { day.sites == program.sites })
+      and (any read_program(_) returned program {
+        day.sites == program.sites and day.zones == program.zones
+      })
       and any expand(_, _, _) returned expansion { route == expansion.route }
   }
 
@@ -77,7 +79,7 @@ fn review_text(options: Options) -> Text {
 
   aircraft = read_aircraft(read_source(options.aircraft))
   program = read_program(options.files.map(file => read_source(file)))
-  day = Conditions { aircraft, wind, sites: program.sites }
+  day = Conditions { aircraft, wind, sites: program.sites, zones: program.zones }
   expansion = expand(program, aircraft.defaults, wind) catch problem {
     fail Refused { message: problem_text(problem, wind) }
   }

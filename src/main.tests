@@ -322,6 +322,57 @@ test "a speed that's overridden before it's used is just removed" with scenarios
   })
 }
 
+// A rectangular zone, from its south-west corner to its north-east one.
+fn zone_lines(header: Str, from: (Int, Int), to: (Int, Int)) -> Text {
+  corners = [from, (to.0, from.1), to, (from.0, to.1)].map(at => "corner {at.0} {at.1};")
+  "zone {header};{corners.join("")}end"
+}
+
+const valleys =
+  "site base 0 0 1500;site field 0 22400 1500;point top_a 0 2800 2001;point top_b 0 19600 2001"
+
+const crossing = "mission m;launch base parcels 0;fly top_a;fly top_b;land field;end"
+const hop = "site base 0 0 1800;mission m;launch base parcels 0;land base;end"
+
+test "a launch or a leg in a zone is refused, naming the first that was defined" with scenarios {
+  peaks = [
+    zone_lines("low_hill below 2000", (-500, 5000), (500, 6000)),
+    zone_lines("far_peak below 2001", (0, 15_000), (500, 16_000)),
+    zone_lines("near_peak below 2400", (-500, 8000), (500, 9000)),
+  ]
+
+  airport = "zone airport;corner -300 100;corner 600 -200;corner 500 900;end"
+  with_tool(() => {
+    expect run_with_example_aircraft("{valleys};{peaks.join(";")};{crossing}", "000/0")
+      == refused("entry 3 (fly top_b): the leg enters zone far_peak")
+    expect run_with_example_aircraft("{airport};{hop}", "000/0")
+      == refused("the launch is inside zone airport")
+  })
+}
+
+// Like `run_with_example_aircraft`, with a file of zones after the mission's.
+fn run_with_zones(lines: Str, zones: Str, wind: Str) -> CommandResult {
+  write_file("aircraft", example_aircraft)
+  write_file("m", lines.replace(";", "\n"))
+  write_file("zones.txt", zones.replace(";", "\n"))
+  run_command("--aircraft aircraft --wind {wind} m zones.txt")
+}
+
+test "a zone whose sides cross is a mistake in its own file" with scenarios {
+  star = "corner 5000 1000;corner 5588 -809;corner 4049 309;corner 5951 309;corner 4412 -809"
+  with_tool(() => {
+    expect run_with_zones(hop, "zone star;{star};end", "000/0")
+      == mistaken("zones.txt:1: the outline's sides cross")
+  })
+}
+
+test "a zone's control characters are never printed" with scenarios {
+  with_tool(() => {
+    run = run_with_zones(hop, zone_lines("x\u{1b}[2J", (0, 0), (1, 1)), "000/0")
+    expect run.exit_code == 1 and run.stderr.contains("[2J") and not run.stderr.contains("\u{1b}")
+  })
+}
+
 type FileNumber = Int where 0 <= it < 3
 type Damage = byte(u8) | digits(Int) | lost_line | cut_short
 

@@ -1,6 +1,7 @@
 // A mission as its planner wrote it. Every name in it is defined.
 import ./route { Altitude, Change, Coordinate, Place }
 import ./wind { WindRange }
+import ./zone { Zone }
 
 // A step of a mission or a corridor. A corridor only follows earlier ones, so none contains itself.
 pub type Step =
@@ -30,4 +31,4 @@ pub data Library {
 pub data Mission { name: Text, launch: Place, parcels: Int, steps: List<Step>, landing: Place }
 
 // All that the mission's files say.
-pub data Program { sites: List<Place>, library: Library, mission: Mission }
+pub data Program { sites: List<Place>, zones: List<Zone>, library: Library, mission: Mission }

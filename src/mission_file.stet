@@ -1,8 +1,10 @@
-// Reads the files that describe places and a mission. A name has to be defined before it's used.
+// Reads the files that describe places, zones and a mission. A name has to be defined before it's
+// used.
 import ./mission { Choice, Library, LocalStep, Mission, Offset, Part, Program, Step }
-import ./route { Change, Place, Position, max_altitude, max_coordinate }
+import ./route { Altitude, Change, Coordinate, Place, Position, max_altitude, max_coordinate }
 import ./source { Line, Mistake, Source }
 import ./wind { Tenths, WindRange, WindSpeed }
+import ./zone { Corner, Flaw, Heights, Zone }
 
 const top_forms: List<Text> = [
   "site NAME EAST NORTH ALTITUDE",
@@ -10,6 +12,9 @@ const top_forms: List<Text> = [
   "corridor NAME",
   "pattern NAME",
   "approach NAME",
+  "zone NAME",
+  "zone NAME below ALTITUDE",
+  "zone NAME above ALTITUDE",
   "mission NAME",
 ]
 
@@ -18,6 +23,7 @@ const corridor_forms: List<Text> = ["fly PLACE", "follow CORRIDOR", "follow CORR
 const mission_forms: List<Text> = ["hold PATTERN at PLACE laps COUNT", "deliver APPROACH at PLACE"]
 const pattern_forms: List<Text> = ["offset EAST NORTH UP"]
 const approach_forms: List<Text> = ["offset EAST NORTH UP", "drop"]
+const zone_forms: List<Text> = ["corner EAST NORTH"]
 
 const when_forms: List<Text> = [
   "when wind from DEGREES to DEGREES",
@@ -29,6 +35,7 @@ const when_forms: List<Text> = [
 type Reader {
   places: Map<Text, Place> = Map(),
   site_names: Set<Text> = Set(),
+  zones: Map<Text, Zone> = Map(),
   library: Library = Library {},
   mission: Mission? = none,
 }
@@ -43,6 +50,7 @@ pub fn read_program(sources: [Source]) -> Program {
 
   Program {
     sites: reader.site_names.map(name => reader.places[name]),
+    zones: reader.zones.values(),
     library: reader.library,
     mission,
   }
@@ -66,15 +74,19 @@ fn Reader.read_file(edit self, lines: [Line]) {
           take_body(line, lines, edit at),
           (header, body) => @read_corridor(header, body),
         )
-        add_part(edit @library.corridors, line, name, corridor)
+        add_named(edit @library.corridors, line, name, corridor)
       }
       ["pattern", name] => {
         pattern = read_part(line, take_body(line, lines, edit at), read_pattern)
-        add_part(edit @library.patterns, line, name, pattern)
+        add_named(edit @library.patterns, line, name, pattern)
       }
       ["approach", name] => {
         approach = read_part(line, take_body(line, lines, edit at), read_approach)
-        add_part(edit @library.approaches, line, name, approach)
+        add_named(edit @library.approaches, line, name, approach)
+      }
+      ["zone", name] | ["zone", name, "below" | "above", _] => {
+        zone = read_zone(line, name, take_body(line, lines, edit at))
+        add_named(edit @zones, line, name, zone)
       }
       ["mission", name] => {
         if @mission is not none { fail line.mistake("there can be only one mission") }
@@ -96,10 +108,18 @@ fn take_body(header: Line, lines: [Line], edit at: Int) -> List<Line> {
 
 fn read_position(line: Line, east: Str, north: Str, altitude: Str) -> Position {
   Position {
-    east: line.whole_number(east, "east", -max_coordinate, max_coordinate),
-    north: line.whole_number(north, "north", -max_coordinate, max_coordinate),
-    altitude: line.whole_number(altitude, "altitude", -max_altitude, max_altitude),
+    east: read_coordinate(line, east, "east"),
+    north: read_coordinate(line, north, "north"),
+    altitude: read_altitude(line, altitude),
   }
+}
+
+fn read_coordinate(line: Line, word: Str, axis: Str) -> Coordinate {
+  line.whole_number(word, axis, -max_coordinate, max_coordinate)
+}
+
+fn read_altitude(line: Line, word: Str) -> Altitude {
+  line.whole_number(word, "altitude", -max_altitude, max_altitude)
 }
 
 fn Reader.add_place(edit self, line: Line, name: Str, position: Position) {
@@ -119,6 +139,35 @@ fn Reader.site(self, line: Line, name: Str) -> Place {
 
   place
 }
+
+fn read_zone(header: Line, name: Str, body: [Line]) -> Zone {
+  heights: Heights = match header.words {
+    [_, _, "below", top] => :below(read_altitude(header, top))
+    [_, _, "above", bottom] => :above(read_altitude(header, bottom))
+    else => :all
+  }
+
+  outline = body.map(line => read_corner(line))
+  Zone(name, heights, outline) catch flaw { fail header.mistake(flaw_text(flaw)) }
+}
+
+fn read_corner(line: Line) -> Corner {
+  ["corner", east, north] = line.words else fail line.unexpected(zone_forms)
+  Corner { east: read_coordinate(line, east, "east"), north: read_coordinate(line, north, "north") }
+}
+
+fn flaw_text(flaw: Flaw) -> Text {
+  match flaw {
+    :too_few => "a zone needs at least three corners"
+    :repeated(corner) => "{corner_text(corner)} is repeated"
+    :in_line(corner) => "{corner_text(corner)} is in a line with the corners on either side of it"
+    :bends_back(corner) =>
+      "the outline isn't convex; it turns the other way at {corner_text(corner)}"
+    :crosses_itself => "the outline's sides cross"
+  }
+}
+
+fn corner_text(corner: Corner) -> Text { "`corner {corner.east} {corner.north}`" }
 
 fn is_heading(line: Line) -> Bool { line.words[0] is "when" | "otherwise" }
 
@@ -183,12 +232,12 @@ fn read_wind_speed(line: Line, word: Str) -> WindSpeed {
   fail line.mistake("a wind speed has to be from 0 to 200, with at most 1 decimal, not `{word}`")
 }
 
-fn add_part<S>(edit parts: Map<Text, Part<S>>, header: Line, name: Str, take part: Part<S>) {
-  if parts.has(name) {
+fn add_named<T>(edit defined: Map<Text, T>, header: Line, name: Str, take value: T) {
+  if defined.has(name) {
     fail header.mistake("the {header.words[0]} `{name}` is already defined")
   }
 
-  parts[name] = part
+  defined[name] = value
 }
 
 fn defined_name<S>(parts: Map<Text, Part<S>>, line: Line, kind: Str, name: Str) -> Text {

@@ -1,4 +1,4 @@
-import ./samples { place }
+import ./samples { block, place }
 
 const network = "site base 0 0 1500\npoint ridge -40 9000 1900\nsite strip 5 6 7\n"
 
@@ -105,11 +105,46 @@ test "mistakes in choices" {
   expect mistake_in("corridor c; when calm; fly base; end").starts_with("m:2: expected `when wind")
 }
 
+test "zones are kept in order, wherever they're defined" {
+  square = "corner 0 0;corner 9 0;corner 9 9;corner 0 9;end"
+  mission = "mission m;launch base parcels 0;land base;end"
+  text = "zone ridge below 5;{square};{mission};zone b above -5;{square};zone a;{square}"
+  expect read_files(text.replace(";", "\n")).zones == [
+    block("ridge", (0, 0), (9, 9), :below(5)),
+    block("b", (0, 0), (9, 9), :above(-5)),
+    block("a", (0, 0), (9, 9)),
+  ]
+}
+
+test "mistakes in zones" {
+  start = "zone z; corner 0 0; corner 9 0"
+  expect mistake_in("{start}; end") == "m:1: a zone needs at least three corners"
+  expect mistake_in("{start}; corner 0 9; corner 0 0; end") == "m:1: `corner 0 0` is repeated"
+  expect mistake_in("{start}; corner 0 9; corner 0 4; end")
+    == "m:1: `corner 0 4` is in a line with the corners on either side of it"
+  expect mistake_in("{start}; corner 2 2; corner 0 9; end")
+    == "m:1: the outline isn't convex; it turns the other way at `corner 2 2`"
+  expect mistake_in("{start}; corner 2 -6; corner 5 4; corner 7 -6; end")
+    == "m:1: the outline's sides cross"
+  expect mistake_in("{start}; corner 0 9; end; {start}; corner 0 8; end")
+    == "m:6: the zone `z` is already defined"
+  expect mistake_in("{start}; corner 0 9 100; end") == "m:4: expected `corner EAST NORTH`"
+  expect mistake_in("{start}; speed 20; end")
+    == "m:4: `speed` can't be used here; expected one of: corner"
+  expect mistake_in("{start}; corner 0 9") == "m:1: this has no `end`"
+  expect mistake_in("zone z {each("under 5", "below", "below 5 above 1")}")
+    == "m:1: expected `zone NAME` or `zone NAME below ALTITUDE` or `zone NAME above ALTITUDE`"
+}
+
 // Each has a place for one number, with the least and the most that NOTES.md allows there.
 const ranges: List<(Text, Int, Int)> = [
   ("point p _ 0 0", -10_000_000, 10_000_000),
   ("point p 0 _ 0", -10_000_000, 10_000_000),
   ("point p 0 0 _", -20_000, 20_000),
+  ("zone z; corner _ 0; corner 0 1; corner 0 2; end", -10_000_000, 10_000_000),
+  ("zone z; corner 0 _; corner 1 0; corner 2 0; end", -10_000_000, 10_000_000),
+  ("zone z below _; corner 0 0; corner 1 0; corner 0 1; end", -20_000, 20_000),
+  ("zone z above _; corner 0 0; corner 1 0; corner 0 1; end", -20_000, 20_000),
   ("corridor c; speed _; fly base; end", 1, 200),
   ("corridor c; when wind from _ to 90; fly base; end", 0, 360),
   ("corridor c; when wind from 90 to _; fly base; end", 0, 360),

@@ -1,9 +1,11 @@
 // Predicts the reserve at each entry of a route, and gives each leg a fallback landing site.
 import ./aircraft { Aircraft, Load, Trip }
-import ./route { Airspeed, Entry, Place, Route, State, state_after }
+import ./airspace { Triangle }
+import ./route { Airspeed, Entry, Place, Position, Route, State, state_after }
 import ./wind { Wind, outruns }
+import ./zone { Zone }
 
-pub data Conditions { aircraft: Aircraft, wind: Wind, sites: List<Place> }
+pub data Conditions { aircraft: Aircraft, wind: Wind, sites: List<Place>, zones: List<Zone> }
 
 // `trip` starts at the end of the leg, which is the worst place to divert from. `reserve` is what's
 // left after landing at the site.
@@ -18,11 +20,13 @@ pub type Reason =
   | unknown_speed(Airspeed)
   | wind_too_strong(Airspeed)
   | out_of_range  // The leg, or the way from it to every site, would outlast any battery.
+  | enters_zone(Text)
   | no_fallback(best: Fallback)
   | low_reserve(Int)
 
 pub type Refusal =
   | too_long(needed: Int)
+  | launch_in_zone(Text)
   | at_launch(reserve: Int)
   | at_entry(number: Int, entry: Entry, reason: Reason)
 
@@ -34,6 +38,19 @@ pub fn start_of(route: Route, aircraft: Aircraft) -> State {
 
 pub spec fn Conditions.is_safe_speed(self, speed: Airspeed) -> Bool {
   @aircraft.power.has(speed) and @wind.speed.units < 10 * speed
+}
+
+// Whether the leg, and the straight way to `site` from every point of it, keep out of every zone.
+pub spec fn Conditions.is_clear(self, from: Position, to: Position, site: Position) -> Bool {
+  every zone in @zones { Triangle { a: from, b: to, c: site }.is_clear_of(zone) }
+}
+
+// Returns the name of the first zone that's in the way of those.
+pub fn Conditions.first_obstacle(self, from: Position, to: Position, site: Position) -> Text? {
+  claim (result is none) == @is_clear(from, to, site)
+
+  triangle = Triangle { a: from, b: to, c: site }
+  @zones.first_where(zone => not triangle.is_clear_of(zone))?.name
 }
 
 // The aircraft can fly at its speed, and the fallback is one of the sites. After the whole leg,
@@ -50,6 +67,7 @@ pub spec fn Conditions.is_safe_leg(
   at_end = State { position: to.position, settings: state.settings }
   @is_safe_speed(state.settings.speed)
     and @aircraft.is_true_trip(leg.trip, state, load, to.position, @wind.drift)
+    and @is_clear(state.position, to.position, to.position)
     and @sites.has(fallback.site)
     and @aircraft.is_true_trip(fallback.trip, at_end, load, fallback.site.position, @wind.drift)
     and fallback.reserve == before - leg.trip.energy - fallback.trip.energy - @aircraft.landing
@@ -79,6 +97,7 @@ pub spec fn Conditions.is_safe_plan(self, plan: Plan, route: Route) -> Bool {
   plan.launch == route.launch
     and plan.rows.size == route.entries.size
     and 1 + plan.rows.size <= @aircraft.max_entries
+    and @is_clear(plan.launch.position, plan.launch.position, plan.launch.position)
     and plan.launch_reserve == @aircraft.battery - @aircraft.launch
     and plan.launch_reserve >= @aircraft.reserve
     and every at, row in plan.rows {
@@ -139,6 +158,10 @@ fn Conditions.plan_leg(self, state: State, load: Load, to: Place, before: Int) -
     }
   }
 
+  if @first_obstacle(state.position, to.position, to.position) is some(zone) {
+    fail Reason.enters_zone(zone)
+  }
+
   trip = @aircraft.trip(state, load, to.position, @wind.drift) else fail Reason.out_of_range
   (site, diversion) =
     @cheapest_site(State { ..state, position: to.position }, load) else fail Reason.out_of_range
@@ -195,6 +218,8 @@ pub fn Conditions.plan(self, route: Route) -> Plan {
 
   needed = 1 + route.entries.size
   if needed > @aircraft.max_entries { fail Refusal.too_long(needed) }
+  pad = route.launch.position
+  if @first_obstacle(pad, pad, pad) is some(zone) { fail Refusal.launch_in_zone(zone) }
   launch_reserve = @aircraft.battery - @aircraft.launch
   if launch_reserve < @aircraft.reserve { fail Refusal.at_launch(launch_reserve) }
 

@@ -1,10 +1,10 @@
 import ./aircraft { watt_hour }
-import ./samples { place, sample_aircraft }
+import ./samples { block, place, sample_aircraft }
 
 const base = place("base", 0, 0)
 
 fn conditions(sites: [Place] = [], wind: Wind = Wind(0, 0)) -> Conditions {
-  Conditions { aircraft: sample_aircraft(), wind, sites: [base] + sites }
+  Conditions { aircraft: sample_aircraft(), wind, sites: [base] + sites, zones: [] }
 }
 
 fn north(km: Int) -> Entry { :fly(place("point", 0, km * 1000)) }
@@ -103,4 +103,23 @@ test "a landing's missing row is named before the wind, and the wind before its 
   expect day.plan(hop_at(21)) fails Refusal.at_entry(3, _, :unknown_speed(21))
   expect day.plan(hop_at(20)) fails Refusal.at_entry(3, _, :wind_too_strong(20))
   expect day.plan(hop_at(25)) fails Refusal.at_entry(3, _, :low_reserve(_))
+}
+
+test "a zone is named after the list's length and the leg's speed, and before the reserve" {
+  var day = conditions(wind: Wind(0, 22))
+  day.zones = [block("hill", (-10, 500), (10, 600))]
+  for speed in [21, 20, 25] {
+    route = Route { launch: base, parcels: 0, entries: [:set(:speed(speed)), north(900)] }
+    match speed {
+      21 => expect day.plan(route) fails Refusal.at_entry(3, _, :unknown_speed(21))
+      20 => expect day.plan(route) fails Refusal.at_entry(3, _, :wind_too_strong(20))
+      else => expect day.plan(route) fails Refusal.at_entry(3, _, :enters_zone("hill"))
+    }
+  }
+
+  day.zones.push(block("yard", (0, 0), (10, 10)))
+  day.aircraft.reserve = 491 * watt_hour
+  expect day.plan(delivery(1)) fails Refusal.launch_in_zone("yard")
+  day.aircraft.max_entries = 4
+  expect day.plan(delivery(1)) fails Refusal.too_long(5)
 }

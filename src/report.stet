@@ -167,6 +167,7 @@ pub fn plan_text(name: Str, day: Conditions, expansion: Expansion, plan: Plan) -
     "Required reserve: {required_text(day.aircraft)} Wh",
   ]
 
+  if not day.zones.is_empty() { summary.push("Zones avoided: {day.zones.size}") }
   for choice in expansion.choices { summary.push("Chosen for {choice}") }
   list = unicode.format_table(list_cells(plan), alignments)
   summary.map(line => printf.replace_control_chars(line)).join("\n") + "\n\n" + list
@@ -178,6 +179,7 @@ fn reason_text(reason: Reason, day: Conditions) -> Text {
     :wind_too_strong(speed) =>
       "the wind, at {day.wind.speed} m/s, is as fast as the aircraft, at {speed} m/s"
     :out_of_range => "no battery would last for this leg and a diversion"
+    :enters_zone(zone) => "the leg enters zone {zone}"
     :no_fallback(best) => "no fallback is in reach; the best, {best.site.name}, is {shortfall_text(best.reserve, day.aircraft)}"
     :low_reserve(reserve) => "this ends {shortfall_text(reserve, day.aircraft)}"
   }
@@ -187,6 +189,7 @@ pub fn refusal_text(refusal: Refusal, day: Conditions) -> Text {
   match refusal {
     :too_long(needed) =>
       "the shortened list has {needed} entries, and the aircraft accepts {day.aircraft.max_entries}"
+    :launch_in_zone(zone) => "the launch is inside zone {zone}"
     :at_launch(reserve) => "the launch ends {shortfall_text(reserve, day.aircraft)}"
     :at_entry(number, entry, reason) =>
       "entry {number} ({entry_text(entry)}): {reason_text(reason, day)}"
