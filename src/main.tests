@@ -373,6 +373,76 @@ test "a zone's control characters are never printed" with scenarios {
   })
 }
 
+test "a site is passed over if a diversion from the middle of the leg would enter a zone"
+    with scenarios {
+  expected = """
+    Mission m, wind from 270 at 6.5 m/s
+    Entries: 4 of 30 (0 removed)
+    Required reserve: 150 Wh
+    Zones avoided: 1
+
+    #  Entry        East  North   Alt   Time  Reserve  Fallback  Reserve there
+    1  launch base     0      0  1800   0:00    888.0
+    2  fly clinic      0  14000  1800   8:35    816.6  base              737.2
+    3  fly base        0      0  1800  17:09    745.2  base              737.2
+    4  land            0      0  1800  17:09    737.2
+
+    """
+  places = "site base 0 0 1800;site field 8400 5600 1800;point clinic 0 14000 1800"
+  mission = "{places};mission m;launch base parcels 0;fly clinic"
+  mast = "zone mast;corner 3000 6000;corner 3000 6100;corner 3100 6000;end"
+  with_tool(() => {
+    expect run_with_zones("{mission};land base;end", mast, "270/6.5")
+      == CommandResult { stdout: expected }
+
+    write_file("aircraft", example_aircraft.replace("battery 900", "battery 300"))
+    write_file("m", "{mast};{mission};land field;end".replace(";", "\n"))
+    expect run_command("--aircraft aircraft --wind 000/0 m") == refused(
+      "entry 2 (fly clinic): no fallback is clear and in reach; field is cut off by zone mast"
+    )
+  })
+}
+
+test "a site in a zone is no fallback, and a leg may pass just under a zone" with scenarios {
+  expected = """
+    Mission m, wind from 000 at 0.0 m/s
+    Entries: 5 of 30 (0 removed)
+    Required reserve: 150 Wh
+    Zones avoided: 2
+
+    #  Entry              East  North   Alt  Time  Reserve  Fallback  Reserve there
+    1  launch base           0      0  1800  0:00    888.0
+    2  fly clinic/pass/1     0   5600  1830  3:20    855.3  base              817.3
+    3  drop                  0   5600  1830  3:20    855.3
+    4  fly base              0      0  1800  6:40    827.5  base              819.5
+    5  land                  0      0  1800  6:40    819.5
+
+    """
+  lines = [
+    "site base 0 0 1800;site school 0 6000 1800;point clinic 0 5600 1800",
+    "approach pass;offset 0 0 30;drop;end",
+    zone_lines("control above 1831", (-9000, -9000), (9000, 9000)),
+    zone_lines("market", (-100, 5900), (100, 6100)),
+    "mission m;launch base parcels 1;deliver pass at clinic;land base;end",
+  ]
+
+  with_tool(() => {
+    expect run_with_example_aircraft(lines.join(";"), "000/0") == CommandResult { stdout: expected }
+  })
+}
+
+fn ridge() -> Text {
+  zone_lines("ridge below 1950", (-5000, 11_000), (5000, 11_400))
+}
+
+test "a leg that clears a ridge is refused if no diversion does" with scenarios {
+  with_tool(() => {
+    expect run_with_example_aircraft("{valleys};{ridge()};{crossing}", "000/0") == refused(
+      "entry 3 (fly top_b): no fallback is clear and in reach; field is cut off by zone ridge"
+    )
+  })
+}
+
 type FileNumber = Int where 0 <= it < 3
 type Damage = byte(u8) | digits(Int) | lost_line | cut_short
 

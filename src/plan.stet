@@ -22,6 +22,7 @@ pub type Reason =
   | out_of_range  // The leg, or the way from it to every site, would outlast any battery.
   | enters_zone(Text)
   | no_fallback(best: Fallback)
+  | cut_off(site: Text, zone: Text)
   | low_reserve(Int)
 
 pub type Refusal =
@@ -53,7 +54,22 @@ pub fn Conditions.first_obstacle(self, from: Position, to: Position, site: Posit
   @zones.first_where(zone => not triangle.is_clear_of(zone))?.name
 }
 
-// The aircraft can fly at its speed, and the fallback is one of the sites. After the whole leg,
+// Whether this is one of the sites, is clear for the leg from `from`, and takes `trip` from its
+// end.
+pub spec fn Conditions.is_diversion(
+  self,
+  site: Place,
+  trip: Trip,
+  from: Position,
+  at_end: State,
+  load: Load,
+) -> Bool {
+  @sites.has(site)
+    and @is_clear(from, at_end.position, site.position)
+    and @aircraft.is_true_trip(trip, at_end, load, site.position, @wind.drift)
+}
+
+// The aircraft can fly at its speed, and the fallback is a clear site. After the whole leg,
 // with the same speed and load, it can still fly there and land with the required reserve.
 pub spec fn Conditions.is_safe_leg(
   self,
@@ -67,9 +83,7 @@ pub spec fn Conditions.is_safe_leg(
   at_end = State { position: to.position, settings: state.settings }
   @is_safe_speed(state.settings.speed)
     and @aircraft.is_true_trip(leg.trip, state, load, to.position, @wind.drift)
-    and @is_clear(state.position, to.position, to.position)
-    and @sites.has(fallback.site)
-    and @aircraft.is_true_trip(fallback.trip, at_end, load, fallback.site.position, @wind.drift)
+    and @is_diversion(fallback.site, fallback.trip, state.position, at_end, load)
     and fallback.reserve == before - leg.trip.energy - fallback.trip.energy - @aircraft.landing
     and fallback.reserve >= @aircraft.reserve
 }
@@ -149,6 +163,34 @@ fn Conditions.cheapest_site(self, state: State, load: Load) -> (Place, Trip)? {
   best
 }
 
+// The same, of the sites that are clear for a leg that begins at `from`.
+pub fn Conditions.best_clear_site(
+  self,
+  from: Position,
+  at_end: State,
+  load: Load,
+) -> (Place, Trip)? {
+  require @aircraft.power.has(at_end.settings.speed)
+  claim if result is some((site, trip)) { @is_diversion(site, trip, from, at_end, load) }
+
+  claim if outruns(at_end.settings.speed, @wind.drift) {
+    every site: Place, trip: Trip {
+      if @is_diversion(site, trip, from, at_end, load) {
+        result is some((_, best)) and best.energy <= trip.energy
+      }
+    }
+  }
+
+  // The cheapest is usually clear, which saves ranking the others.
+  cheapest = try @cheapest_site(at_end, load)
+  if @first_obstacle(from, at_end.position, cheapest.0.position) is none { return cheapest }
+
+  ranked = @sites
+    .filter_map(site => (site, try @aircraft.trip(at_end, load, site.position, @wind.drift)))
+    .sorted_by(((_, trip)) => trip.energy)
+  ranked.first_where(((site, _)) => @first_obstacle(from, at_end.position, site.position) is none)
+}
+
 fn Conditions.plan_leg(self, state: State, load: Load, to: Place, before: Int) -> Leg {
   require @aircraft.power.has(state.settings.speed), @wind.is_slower_than(state.settings.speed)
   claim if succeeds { @is_safe_leg(result, state, load, to, before) }
@@ -158,18 +200,40 @@ fn Conditions.plan_leg(self, state: State, load: Load, to: Place, before: Int) -
     }
   }
 
-  if @first_obstacle(state.position, to.position, to.position) is some(zone) {
-    fail Reason.enters_zone(zone)
+  trip = @aircraft.trip(state, load, to.position, @wind.drift) else fail Reason.out_of_range
+  spare = before - trip.energy - @aircraft.landing
+  at_end = State { ..state, position: to.position }
+  if @best_clear_site(state.position, at_end, load) is some((site, diversion))
+      and spare - diversion.energy >= @aircraft.reserve {
+    return Leg {
+      trip,
+      fallback: Fallback { site, trip: diversion, reserve: spare - diversion.energy },
+    }
   }
 
-  trip = @aircraft.trip(state, load, to.position, @wind.drift) else fail Reason.out_of_range
-  (site, diversion) =
-    @cheapest_site(State { ..state, position: to.position }, load) else fail Reason.out_of_range
+  fail @why_no_fallback(state.position, at_end, load, spare)
+}
 
-  reserve = before - trip.energy - diversion.energy - @aircraft.landing
-  fallback = Fallback { site, trip: diversion, reserve }
-  if reserve < @aircraft.reserve { fail Reason.no_fallback(fallback) }
-  Leg { trip, fallback }
+// `spare` is what would be left after landing at the end of the leg. A leg that enters a zone has
+// no clear site, since a diversion may begin inside the zone.
+fn Conditions.why_no_fallback(
+  self,
+  from: Position,
+  at_end: State,
+  load: Load,
+  spare: Int,
+) -> Reason {
+  require @aircraft.power.has(at_end.settings.speed)
+
+  to = at_end.position
+  if @first_obstacle(from, to, to) is some(zone) { return :enters_zone(zone) }
+  (site, trip) = @cheapest_site(at_end, load) else return :out_of_range
+  reserve = spare - trip.energy
+  if reserve >= @aircraft.reserve and @first_obstacle(from, to, site.position) is some(zone) {
+    return :cut_off(site.name, zone)
+  }
+
+  :no_fallback(Fallback { site, trip, reserve })
 }
 
 fn Conditions.plan_row(self, entry: Entry, state: State, load: Load, before: Int) -> Row {

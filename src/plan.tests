@@ -123,3 +123,34 @@ test "a zone is named after the list's length and the leg's speed, and before th
   day.aircraft.max_entries = 4
   expect day.plan(delivery(1)) fails Refusal.too_long(5)
 }
+
+test "the fallback is the cheapest clear site, and of equals the first" {
+  var day = conditions([
+    place("hidden", 0, 20_500),
+    place("far", 9000, 20_000),
+    place("west", -1000, 20_000),
+    place("east", 1000, 20_000),
+  ])
+
+  day.zones = [block("wall", (-100, 20_100), (100, 20_200))]
+  expect fallbacks(day.plan(delivery(20)))[0] == "west 380"
+}
+
+test "a site that's cut off is named only if it has the reserve" {
+  var day = conditions([place("strip", 0, 21_000)])
+  day.zones = [
+    block("elsewhere", (5000, 0), (6000, 1000)),
+    block("far", (-100, 20_800), (100, 20_900)),
+    block("near", (-100, 20_100), (100, 20_200)),
+  ]
+
+  day.aircraft.reserve = 285 * watt_hour
+  expect fallbacks(day.plan(delivery(20)))[0] == "base 285"
+  day.aircraft.reserve = each(285 * watt_hour + 1, 380 * watt_hour)
+  expect day.plan(delivery(20)) fails Refusal.at_entry(2, _, :cut_off("strip", "far"))
+  day.aircraft.reserve = 380 * watt_hour + 1
+  expect day.plan(delivery(20)) fails Refusal.at_entry(2, _, :no_fallback(Fallback {
+    reserve: 1_368_000_000,
+    ..,
+  }))
+}

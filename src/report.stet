@@ -181,6 +181,7 @@ fn reason_text(reason: Reason, day: Conditions) -> Text {
     :out_of_range => "no battery would last for this leg and a diversion"
     :enters_zone(zone) => "the leg enters zone {zone}"
     :no_fallback(best) => "no fallback is in reach; the best, {best.site.name}, is {shortfall_text(best.reserve, day.aircraft)}"
+    :cut_off(site, zone) => "no fallback is clear and in reach; {site} is cut off by zone {zone}"
     :low_reserve(reserve) => "this ends {shortfall_text(reserve, day.aircraft)}"
   }
 }
