@@ -38,7 +38,7 @@ pub fn compile(day: Conditions, full: Route) -> Compiled {
   claim if succeeds { keeps_to_flyable_speeds(day, result.route) }
 
   // A mission is refused only if its shortened list has no safe plan at all.
-  spec short = Route { ..full, entries: shorten(start, full.entries) }
+  spec short = Route { ..full, entries: shorten(day, full) }
   claim every other: Plan {
     if day.is_safe_plan(other, short) { succeeds }
   }
@@ -52,6 +52,6 @@ pub fn compile(day: Conditions, full: Route) -> Compiled {
     }
   }
 
-  route = Route { ..full, entries: shorten(start_of(full, day.aircraft), full.entries) }
+  route = Route { ..full, entries: shorten(day, full) }
   Compiled { plan: day.plan(route), route }
 }

@@ -443,6 +443,34 @@ test "a leg that clears a ridge is refused if no diversion does" with scenarios 
   })
 }
 
+test "a point on a crest stays, so that each side has its own fallback" with scenarios {
+  expected = """
+    Mission m, wind from 000 at 0.0 m/s
+    Entries: 6 of 30 (2 removed)
+    Required reserve: 150 Wh
+    Zones avoided: 1
+
+    #  Entry        East  North   Alt   Time  Reserve  Fallback  Reserve there
+    1  launch base     0      0  1500   0:00    888.0
+    2  fly top_a       0   2800  2001   1:40    834.0  base              812.1
+    3  fly crest       0  11200  2001   6:40    792.3  base              728.8
+    4  fly top_b       0  19600  2001  11:40    750.6  field             728.8
+    5  fly field       0  22400  1500  13:20    736.8  field             728.8
+    6  land            0  22400  1500  13:20    728.8
+
+    """
+  points = "point early 0 5600 2001;point crest 0 11200 2001;point late 0 16800 2001"
+  mission = crossing.replace("fly top_b", "fly early;fly crest;fly late;fly top_b")
+  lines = "{valleys};{points};{ridge()};{mission}"
+  with_tool(() => {
+    expect run_with_example_aircraft(lines, "000/0") == CommandResult { stdout: expected }
+
+    write_file("aircraft", example_aircraft.replace("entries 30", "entries 5"))
+    expect run_command("--aircraft aircraft --wind 000/0 m")
+      == refused("the shortened list has 6 entries, and the aircraft accepts 5")
+  })
+}
+
 type FileNumber = Int where 0 <= it < 3
 type Damage = byte(u8) | digits(Int) | lost_line | cut_short
 

@@ -1,5 +1,7 @@
 // Removes the entries that make no difference to the flight.
-import ./route { Entry, Move, Position, Settings, State, moves, state_after }
+import ./aircraft { Load }
+import ./plan { Conditions, start_of }
+import ./route { Entry, Move, Position, Route, Settings, State, moves, state_after }
 
 // Whether `point` is exactly `part / whole` of the way along the leg, and at neither end.
 spec fn is_fraction_along(
@@ -64,14 +66,36 @@ spec fn count_differences(a: Settings, b: Settings) -> Int {
   (if a.speed == b.speed { 0 } else { 1 }) + (if a.lights == b.lights { 0 } else { 1 })
 }
 
-// Leaves out repeated points, points in the middle of a straight leg, and setting changes that
-// change nothing or are overridden before they're used.
-pub fn shorten(start: State, entries: [Entry]) -> List<Entry> {
-  claim is_same_flight(moves(start, entries), moves(start, result))
-  claim result.size <= entries.size
+// The aircraft is at a point on the straight way from `from` to `to`. Returns whether the rest of
+// the way would lose its fallback without that point.
+fn is_needed_for_fallback(
+  day: Conditions,
+  from: Position,
+  state: State,
+  load: Load,
+  to: Position,
+) -> Bool {
+  claim if day.zones.is_empty() { not result }
 
+  // This saves searching the sites.
+  if day.zones.is_empty() { return false }
+  speed = state.settings.speed
+  if not day.aircraft.power.has(speed) or not day.wind.is_slower_than(speed) { return false }
+  (site, _) =
+    day.best_clear_site(state.position, State { ..state, position: to }, load) else return false
+  day.first_obstacle(from, to, site.position) is not none
+}
+
+// Leaves out repeated points, points in the middle of a straight leg that no fallback needs, and
+// setting changes that change nothing or are overridden before they're used.
+pub fn shorten(day: Conditions, route: Route) -> List<Entry> {
+  spec launched = start_of(route, day.aircraft)
+  claim is_same_flight(moves(launched, route.entries), moves(launched, result))
+  claim result.size <= route.entries.size
+
+  (start, entries) = (start_of(route, day.aircraft), route.entries)
   var short = List<Entry>()
-  var state = start
+  var state = start, drops = 0
 
   // Changes are held back until a move needs them, so these can lag behind the state's.
   var written = start.settings
@@ -91,13 +115,16 @@ pub fn shorten(start: State, entries: [Entry]) -> List<Entry> {
           == State { position: from, settings: written }
     }
 
+    load: Load = if drops < route.parcels { :loaded } else { :empty }
     match entry {
       :set(_) => {}
       :fly(place) if place.position == state.position => {}
       :fly(place)
         if leg_start is some(from)
           and written == state.settings
-          and is_on_the_way(state.position, from, place.position) => short[short.size - 1] = entry
+          and is_on_the_way(state.position, from, place.position)
+          and not is_needed_for_fallback(day, from, state, load, place.position) =>
+            short[short.size - 1] = entry
       :fly(_) | :act(_) => {
         for change in written.changes_to(state.settings) { short.push(:set(change)) }
         short.push(entry)
@@ -107,6 +134,7 @@ pub fn shorten(start: State, entries: [Entry]) -> List<Entry> {
     }
 
     state = state.after(entry)
+    if entry is :act(:drop) { drops += 1 }
   }
 
   short

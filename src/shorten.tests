@@ -1,20 +1,29 @@
 import ./route { Action, Lights, Place }
+import ./samples { block, place, sample_aircraft }
+import ./wind { Wind }
 
-const start = State {
-  position: Position { east: 0, north: 0, altitude: 0 },
-  settings: Settings { speed: 28, lights: :off },
+const base = place("base", 0, 0)
+
+fn open_country() -> Conditions {
+  var day = Conditions { aircraft: sample_aircraft(), wind: Wind(0, 0), sites: [base], zones: [] }
+  day.aircraft.defaults.speed = 28
+  day
+}
+
+fn shortened(entries: [Entry], day: Conditions = open_country(), parcels: Int = 0) -> List<Entry> {
+  shorten(day, Route { launch: base, parcels, entries })
 }
 
 fn fly(east: Int, north: Int, altitude: Int = 0) -> Entry {
   :fly(Place { name: "point", position: Position { east, north, altitude } })
 }
 
-fn is_kept(entries: [Entry]) -> Bool { shorten(start, entries) == entries }
+fn is_kept(entries: [Entry]) -> Bool { shortened(entries) == entries }
 
 test "repeated points and points on a straight leg are removed" {
-  expect shorten(start, []).is_empty()
-  expect shorten(start, [fly(0, 0), fly(5, 1), fly(5, 1)]) == [fly(5, 1)]
-  expect shorten(start, [fly(2, 1, 3), fly(4, 2, 6), fly(10, 5, 15)]) == [fly(10, 5, 15)]
+  expect shortened([]).is_empty()
+  expect shortened([fly(0, 0), fly(5, 1), fly(5, 1)]) == [fly(5, 1)]
+  expect shortened([fly(2, 1, 3), fly(4, 2, 6), fly(10, 5, 15)]) == [fly(10, 5, 15)]
 }
 
 test "a turn, a reversal and a change of slope are kept, however slight" {
@@ -32,9 +41,46 @@ test "a point on a straight leg is kept if something happens there" {
 }
 
 test "changes that nothing uses are removed" {
-  expect shorten(start, [:set(:speed(28)), fly(1, 0), :set(:speed(20))]) == [fly(1, 0)]
-  expect shorten(start, [fly(1, 0), :set(:speed(20)), fly(1, 0), :set(:speed(28)), fly(2, 0)])
+  expect shortened([:set(:speed(28)), fly(1, 0), :set(:speed(20))]) == [fly(1, 0)]
+  expect shortened([fly(1, 0), :set(:speed(20)), fly(1, 0), :set(:speed(28)), fly(2, 0)])
     == [fly(2, 0)]
+}
+
+// The strip is hidden from the first kilometre of the way north.
+fn walled_strip() -> Conditions {
+  Conditions {
+    aircraft: sample_aircraft(),
+    wind: Wind(0, 0),
+    sites: [base, place("strip", 1000, 4000)],
+    zones: [block("wall", (500, 0), (600, 2499))],
+  }
+}
+
+test "a point stays just when the stretch after it would lose its best clear site" {
+  expect shortened([fly(0, 500), fly(0, 1000), fly(0, 3000), fly(0, 4000)], walled_strip())
+    == [fly(0, 1000), fly(0, 4000)]
+  expect shortened([fly(0, 500), fly(0, 4000)], walled_strip()) == [fly(0, 4000)]
+}
+
+test "a point is removed if the stretch after it has no clear site, or can't be flown" {
+  var day = walled_strip()
+  expect shortened([fly(0, 1000), fly(0, 4000)], day).size == 2
+  match each(0..3) {
+    0 => day.zones.push(block("mast", (0, 3000), (1, 3001)))
+    1 => day.aircraft.defaults.speed = 21
+    else => day.wind = Wind(0, 25)
+  }
+
+  expect shortened([fly(0, 1000), fly(0, 4000)], day) == [fly(0, 4000)]
+}
+
+test "a point is judged with the load that's on board" {
+  // From the end, the hill costs 1 Wh more than the strip when loaded, and 1 Wh less when empty.
+  var day = walled_strip()
+  day.sites.push(place("hill", 0, 4000, 60))
+  entries = [Entry.act(:drop), fly(0, 1000), fly(0, 4000)]
+  expect shortened(entries, day, parcels: 2) == entries
+  expect shortened(entries, day, parcels: 1) == [:act(:drop), fly(0, 4000)]
 }
 
 // The model flies a list in the smallest steps that land on whole metres. Two lists have the same
@@ -95,7 +141,7 @@ fn entries_of(steps: [Step]) -> List<Entry> {
 
 test "the short list flies the same steps, and needs every entry that it has" (steps: List<Step>) {
   entries = entries_of(steps)
-  short = shorten(start, entries)
+  short = shortened(entries)
   expect ticks(short) == ticks(entries)
   for at in 0..short.size {
     var fewer = copy short
