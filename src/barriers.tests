@@ -30,6 +30,14 @@ pub fn draw_barrier(edit rng: Rng, name: Str, start: Point, spacing: Int) -> Bar
   }
 }
 
+pub fn Barrier.text(self) -> Text {
+  var text = "zone {@name}"
+  if @low is some(low) { text.add(" above {low}") }
+  if @high is some(high) { text.add(" below {high}") }
+  for (east, north) in @outline { text.add("\n  corner {east} {north}") }
+  text + "\nend\n"
+}
+
 // Twice a triangle's area, with a sign that says which way it goes round.
 fn area(a: (Int, Int), b: (Int, Int), c: (Int, Int)) -> i128 {
   i128((b.0 - a.0) * (c.1 - a.1) - (b.1 - a.1) * (c.0 - a.0))

@@ -58,7 +58,7 @@ pub fn draw_weather(edit rng: Rng) -> Weather {
   }
 }
 
-fn draw_point(edit rng: Rng, spacing: Int) -> Point {
+pub fn draw_point(edit rng: Rng, spacing: Int) -> Point {
   Point {
     east: spacing * pick(edit rng, [-1, 0, 0, 0, 1]),
     north: spacing * between(edit rng, -2, 2),
@@ -159,6 +159,26 @@ pub fn draw_draft(edit rng: Rng) -> Draft {
   lines = List.filled_by(rng.below(7), _ => draft.draw_mission_line(edit rng))
   draft.parcels = lines.count(line => line is :deliver(_, _)) + pick(edit rng, [0, 0, 1])
   draft.lines = with_settings(edit rng, lines)
+  draft
+}
+
+// Returns a shorter mission, with a straight run of points that passes between the sites.
+pub fn draw_straight_draft(edit rng: Rng) -> Draft {
+  var draft = draw_draft(edit rng)
+  draft.lines.truncate(rng.below(3))
+  (middle, step) = (draw_point(edit rng, 650), draw_point(edit rng, 650))
+  for count in -2..=2 {
+    at = Point {
+      east: middle.east + count * step.east,
+      north: middle.north + count * step.north,
+      altitude: middle.altitude + count * step.altitude + 35,
+    }
+
+    spot = Spot { name: "run{count}", at }
+    draft.points.push(spot)
+    draft.lines.push(:fly(spot))
+  }
+
   draft
 }
 

@@ -3,9 +3,10 @@
 // it needs no tolerance. model.tests checks that the rounding does no harm.
 import random { Rng }
 import server/scenarios { run_command, write_file }
+import ./barriers { Barrier, draw_barrier }
 import ./drafts {
-  Deed, Draft, Mode, Move, Point, Spot, Weather, between, draw_draft, draw_weather, lights_text,
-  one_in, pick, speeds, tenths_text,
+  Deed, Draft, Mode, Move, Point, Spot, Weather, between, draw_draft, draw_point,
+  draw_straight_draft, draw_weather, lights_text, one_in, pick, speeds, tenths_text,
 }
 import ./main
 
@@ -75,14 +76,25 @@ fn direction(from: Point, to: Point) -> (Int, Int, Int) {
   (east / steps, north / steps, up / steps)
 }
 
-// Leaves out the legs that go nowhere, and joins those that carry straight on.
-fn straightened(launch: Point, moves: [Move]) -> List<Move> {
-  var kept = List<Move>(), at = launch, course: ((Int, Int, Int), Mode)? = none
+// Leaves out the legs that go nowhere, and joins those that carry straight on, unless `stays` says
+// otherwise. That's given the joined leg's start, the point, the move after it and the drops so
+// far.
+fn straightened(
+  launch: Point,
+  moves: [Move],
+  stays: fn(Point, Point, Move, Int) -> Bool,
+) -> List<Move> {
+  var kept = List<Move>(), from = launch, at = launch, course: ((Int, Int, Int), Mode)? = none
   for move in moves {
     if move.deed is :fly(spot) {
       if spot.at == at { continue }
       next = (direction(at, spot.at), move.mode)
-      if course == next { _ = kept.pop() }
+      if course == next and not stays(from, at, move, kept.count(done => done.deed is :drop)) {
+        _ = kept.pop()
+      } else {
+        from = at
+      }
+
       (at, course) = (spot.at, next)
     } else {
       course = none
@@ -130,7 +142,15 @@ fn nearest(number: F64) -> Int { number.round().to_int() else panic("that's a sm
 data Refused { message: Text }
 
 // `charge` is in millijoules.
-data Drone { craft: Craft, wind: Weather, at: Point, parcels: Int, time: Int = 0, charge: Int }
+data Drone {
+  craft: Craft,
+  wind: Weather,
+  zones: List<Barrier>,
+  at: Point,
+  parcels: Int,
+  time: Int = 0,
+  charge: Int,
+}
 
 fn Drone.fly(edit self, to: Point, speed: Int) {
   time = milliseconds(@at, to, speed, @wind)
@@ -173,20 +193,81 @@ fn Drone.keep_airspeed(self, speed: Int, entry: Str) {
   }
 }
 
+// The sites that leave the most come first.
+fn Drone.ranked(self, sites: [Spot], speed: Int) -> List<Spot> {
+  sites.sorted_by(site => -@charge_after_diverting(site, speed))
+}
+
+// The drone is at the end of a leg that began at `from`.
+fn Drone.obstacle(self, from: Point, site: Spot) -> Text? {
+  @zones.first_where(zone => zone.cuts_off(from, @at, site.at))?.name
+}
+
+fn Drone.best_clear(self, from: Point, sites: [Spot], speed: Int) -> Spot? {
+  @ranked(sites, speed).first_where(site => @obstacle(from, site) is none)
+}
+
 // Flies a leg, and returns its fallback's cells.
 fn Drone.fly_leg(edit self, to: Point, speed: Int, sites: [Spot], entry: Str) -> Text {
   @keep_airspeed(speed, entry)
+  from = @at
+  for zone in @zones {
+    if zone.meets_line(from, to) {
+      fail Refused { message: "{entry}: the leg enters zone {zone.name}" }
+    }
+  }
+
   @fly(to, speed)
-  best = sites.sorted_by(site => -@charge_after_diverting(site, speed))[0]
-  left = @charge_after_diverting(best, speed)
-  @craft.keep_reserve(left, "{entry}: no fallback is in reach; the best, {best.name}, is")
-  "{best.name} {charge_text(left)}"
+  best = @ranked(sites, speed)[0]
+  @craft.keep_reserve(
+    @charge_after_diverting(best, speed),
+    "{entry}: no fallback is in reach; the best, {best.name}, is",
+  )
+  if @best_clear(from, sites, speed) is some(site) {
+    left = @charge_after_diverting(site, speed)
+    if left >= millijoules * @craft.reserve { return "{site.name} {charge_text(left)}" }
+  }
+
+  zone = @obstacle(from, best) else panic("the best site has the reserve, so it isn't clear")
+  fail Refused {
+    message: "{entry}: no fallback is clear and in reach; {best.name} is cut off by zone {zone}",
+  }
 }
 
-fn rows_of(draft: Draft, craft: Craft, wind: Weather, entries: [Entry]) -> List<Text> {
-  charge = millijoules * (craft.battery - craft.launch)
-  craft.keep_reserve(charge, "the launch ends")
-  var drone = Drone { craft, wind, at: draft.launch.at, parcels: draft.parcels, charge }
+data Case { draft: Draft, craft: Craft, wind: Weather, zones: List<Barrier> = [] }
+
+fn Case.launched(self) -> Drone {
+  charge = millijoules * (@craft.battery - @craft.launch)
+  Drone {
+    craft: @craft,
+    wind: @wind,
+    zones: @zones,
+    at: @draft.launch.at,
+    parcels: @draft.parcels,
+    charge,
+  }
+}
+
+fn Case.shortened(self, moves: [Move]) -> List<Move> {
+  straightened(@draft.launch.at, moves, (from, point, next, drops) => {
+    :fly(to) = next.deed else panic("a straight leg carries on")
+    drone = Drone { ..@launched(), at: to.at, parcels: @draft.parcels - drops }
+    drone.keep_airspeed(next.mode.speed, "") catch _ { return false }
+    site = drone.best_clear(point, @draft.sites, next.mode.speed) else return false
+    drone.obstacle(from, site) is not none
+  })
+}
+
+fn rows_of(case: Case, entries: [Entry]) -> List<Text> {
+  (draft, craft) = (case.draft, case.craft)
+  var drone = case.launched()
+  for zone in case.zones {
+    if zone.meets_line(drone.at, drone.at) {
+      fail Refused { message: "the launch is inside zone {zone.name}" }
+    }
+  }
+
+  craft.keep_reserve(drone.charge, "the launch ends")
   var rows: List<Text> = ["1 launch {draft.launch.name} {drone.cells()}"]
   for entry in entries {
     number = rows.size + 1
@@ -214,13 +295,14 @@ fn rows_of(draft: Draft, craft: Craft, wind: Weather, entries: [Entry]) -> List<
 }
 
 // The output's lines, with one space between words.
-fn expected_review(draft: Draft, craft: Craft, wind: Weather) -> List<Text> {
+fn expected_review(case: Case) -> List<Text> {
+  (draft, craft, wind) = (case.draft, case.craft, case.wind)
   weather = "wind from {wind.from.zero_pad(3)} at {tenths_text(wind.tenths)} m/s"
   flight = draft.flight(craft.defaults, wind) catch e {
     fail Refused { message: "{e.part} has no choice for a {weather}" }
   }
 
-  entries = entries_of(craft.defaults, straightened(draft.launch.at, flight.moves))
+  entries = entries_of(craft.defaults, case.shortened(flight.moves))
   size = 1 + entries.size
   if size > craft.entries {
     fail Refused {
@@ -234,9 +316,10 @@ fn expected_review(draft: Draft, craft: Craft, wind: Weather) -> List<Text> {
     "Required reserve: {watt_hours(craft.reserve)} Wh",
   ]
 
+  if case.zones.size > 0 { lines.push("Zones avoided: {case.zones.size}") }
   for choice in flight.choices { lines.push("Chosen for {choice}") }
   lines.append(["", "# Entry East North Alt Time Reserve Fallback Reserve there"])
-  lines + rows_of(draft, craft, wind, entries)
+  lines + rows_of(case, entries)
 }
 
 // How many entries were removed depends on how the program expands, so it's left out.
@@ -244,14 +327,32 @@ fn without_layout(output: Str) -> List<Text> {
   output.lines().map(line => line.cut('(').0.words().list().join(" "))
 }
 
-// Runs a generated case, checks all that it prints, and returns its standard error.
-fn run_case(edit rng: Rng) -> Text {
-  (draft, craft, wind) = (draw_draft(edit rng), draw_craft(edit rng), draw_weather(edit rng))
-  write_file("a", craft.file(edit rng))
-  write_file("network", draft.network_file())
-  write_file("m", draft.mission_file())
-  run = run_command("--aircraft a --wind {wind.from}/{tenths_text(wind.tenths)} network m")
-  expected = expected_review(draft, craft, wind) catch refused {
+fn draw_case(edit rng: Rng) -> Case {
+  Case { draft: draw_draft(edit rng), craft: draw_craft(edit rng), wind: draw_weather(edit rng) }
+}
+
+// Corners and altitudes are on the same grid as the points, so that a zone is often just touched.
+fn draw_case_with_zones(edit rng: Rng) -> Case {
+  var case = draw_case(edit rng)
+  if not one_in(edit rng, 4) { case.draft = draw_straight_draft(edit rng) }
+  for at in 0..between(edit rng, 1, 4) {
+    var start = draw_point(edit rng, 650)
+    start.east += pick(edit rng, [-390, -130, 130, 390])
+    case.zones.push(draw_barrier(edit rng, "zone{at}", start, pick(edit rng, [65, 130])))
+  }
+
+  case
+}
+
+// Runs a case, checks all that it prints, and returns its standard error.
+fn run_case(edit rng: Rng, case: Case) -> Text {
+  write_file("a", case.craft.file(edit rng))
+  write_file("network", case.draft.network_file())
+  write_file("m", case.draft.mission_file() + case.zones.map(zone => zone.text()).join(""))
+  run = run_command(
+    "--aircraft a --wind {case.wind.from}/{tenths_text(case.wind.tenths)} network m"
+  )
+  expected = expected_review(case) catch refused {
     expect run.stderr == "waypoints: refused: {refused.message}\n"
     expect run.exit_code == 1 and run.stdout.is_empty()
     return run.stderr
@@ -265,14 +366,19 @@ fn run_case(edit rng: Rng) -> Text {
 test "the list is the mission as written, or the refusal is its first problem" (seed: u64)
     with scenarios {
   var rng = random.new(seed)
-  scenarios.run(main.main, autostart: false, () => { _ = run_case(edit rng) })
+  case = if each(false, true) { draw_case_with_zones(edit rng) } else { draw_case(edit rng) }
+  scenarios.run(main.main, autostart: false, () => { _ = run_case(edit rng, case) })
 }
 
 test "the cases are mostly accepted, and reach each kind of refusal" with scenarios {
   set_time_limit(120s)
   var rng = random.new(1)
   scenarios.run(main.main, autostart: false, () => {
-    errors = List.filled_by(1000, _ => run_case(edit rng))
+    errors = List.filled_by(1000, _ => {
+      case = draw_case(edit rng)
+      run_case(edit rng, case)
+    })
+
     expect errors.count(error => error.is_empty()) > 500
     for reason in [
       "no choice", "accepts", "the launch", "no row", "as fast as", "no fallback", "this ends",
@@ -285,4 +391,40 @@ test "the cases are mostly accepted, and reach each kind of refusal" with scenar
       expect errors.any(error => error.contains("({action}): the wind"))
     }
   })
+}
+
+// Whether the moves keep every rule but the list's length.
+fn Case.is_safe(self, moves: [Move]) -> Bool {
+  _ = rows_of(self, entries_of(@craft.defaults, moves)) catch _ { return false }
+  true
+}
+
+test "with zones, a mission that's safe as written is refused only for its length" with scenarios {
+  set_time_limit(120s)
+  var rng = random.new(1), errors = List<Text>(), saved_by_a_point = 0
+  scenarios.run(main.main, autostart: false, () => {
+    for _ in 0..1500 {
+      case = draw_case_with_zones(edit rng)
+      error = run_case(edit rng, case)
+      errors.push(error)
+      flight = case.draft.flight(case.craft.defaults, case.wind) catch _ { continue }
+      if case.is_safe(flight.moves) {
+        expect error.is_empty() or error.contains("the aircraft accepts")
+        shortest = straightened(case.draft.launch.at, flight.moves, (_, _, _, _) => false)
+        if not case.is_safe(shortest) { saved_by_a_point += 1 }
+      }
+    }
+  })
+
+  // The cases have to reach what's being tested.
+  expect saved_by_a_point >= 5
+  expect errors.count(error => error.is_empty()) > 300
+  for reason in [
+    "the launch is inside",
+    "the leg enters",
+    "is cut off",
+    "no fallback is in reach",
+  ] {
+    expect errors.any(error => error.contains(reason))
+  }
 }
