@@ -1,6 +1,6 @@
 # waypoints
 
-Compiles a drone delivery mission into the aircraft's short numbered list. It expands corridors, holding patterns and drop approaches for the day's wind, removes redundant entries, and gives every leg a fallback landing site. A mission that can't keep its reserve or fit the list is refused.
+Compiles a drone delivery mission into the aircraft's short numbered list. It expands corridors, holding patterns and drop approaches for the day's wind, removes redundant entries, and gives every leg a fallback landing site. A mission that can't keep its reserve, keep out of the zones or fit the list is refused.
 
     stet build -o tmp/waypoints
     tmp/waypoints --aircraft examples/aircraft.txt --wind 090/6.5 examples/network.txt examples/nyanza.txt
@@ -10,6 +10,7 @@ The wind is where it comes from, in degrees, and its speed in m/s. The list goes
     Mission nyanza_blood, wind from 090 at 6.5 m/s
     Entries: 25 of 30 (3 removed)
     Required reserve: 150 Wh
+    Zones avoided: 1
     Chosen for approach low_pass: when wind from 0 to 180 up to 12
 
      #  Entry                        East   North   Alt   Time  Reserve  Fallback       Reserve there
@@ -17,10 +18,10 @@ The wind is where it comes from, in degrees, and its speed in m/s. The list goes
      2  fly south_gate               1000   -2000  1950   1:32    860.8  muhanga                841.7
      3  fly ruhango                  3000  -14000  1950   9:16    791.1  ruhango_field          766.5
      4  lights on
-     5  fly ridge                    1500  -24000  2050  15:15    728.3  nyanza_field           688.0
+     5  fly ridge                    1500  -24000  2050  15:15    728.3  ruhango_field          678.9
      6  lights off
 
-*Reserve* is the Wh left after the entry. *Reserve there* is the least that would be left after landing at the fallback, wherever on the leg to that point the aircraft turned away. Both are rounded down. The fallback is the site that leaves the most from the end of the leg, and of equals the first defined. *Time* is minutes and seconds in the air.
+*Reserve* is the Wh left after the entry. *Reserve there* is the least that would be left after landing at the fallback, wherever on the leg to that point the aircraft turned away. Both are rounded down. The fallback is the [clear](#zones) site that leaves the most from the end of the leg, and of equals the first defined. *Time* is minutes and seconds in the air.
 
 The exit code is 0 for a list, 1 for a refused mission, 2 for a mistake in the input, and 3 if the list couldn't be written. Giving `--wind` or `--aircraft` more than once is a mistake, even with the same value.
 
@@ -39,6 +40,7 @@ The files are read in order, so a shared [network](examples/network.txt) can com
 | `corridor NAME` … `end` | A route, made of `fly` and `follow` |
 | `pattern NAME` … `end` | One lap of a hold, made of two or more `offset`s |
 | `approach NAME` … `end` | A drop pass, made of `offset`s and one `drop` after the first |
+| `zone NAME`, `zone NAME below ALTITUDE`, `zone NAME above ALTITUDE` … `end` | A hill or closed airspace, made of three or more `corner EAST NORTH` lines |
 | `mission NAME` … `end` | The one mission. It begins with `launch SITE parcels COUNT`, ends with `land SITE`, and has `fly`, `follow`, `hold` and `deliver` between |
 
 | Step | Meaning |
@@ -57,10 +59,27 @@ A corridor, a pattern or an approach can be split into choices by these lines. T
     when wind from 45 to 180 up to 12
     otherwise
 
+## Zones
+    zone ridge below 2000
+      corner -4000 -24300
+      corner 7000 -24300
+      corner 7000 -23700
+      corner -4000 -23700
+    end
+
+A zone closes all heights within its outline, or just an altitude and everything `below` or `above` it. Its surfaces belong to it, so touching is entering, with no tolerance. Every zone in the mission files applies, even one defined after the mission, and the summary counts them. Zones may overlap, so build any other shape from convex pieces.
+
+The corners go round a convex outline, in either direction. Fewer than three corners, a dent, crossing sides, a repeated corner, three corners in a line, or a second zone of the same name is a mistake.
+
+A mission is refused if it launches in a zone, or if any part of a leg enters one. A site is *clear* for a leg if the straight diversion to it from every point of the leg enters no zone. Only a clear site can be a fallback, and it still needs the required reserve.
+
+A leg over a ridge may have no clear site. Put a point on the crest, so that each side gets its own fallback. A point in the middle of a straight leg stays, and takes an entry, if the best clear site for the stretch from it to the next point isn't clear for the leg that removing it would make. Points are judged in flying order.
+
 ## What a planner has to allow for
 An accepted mission is only as safe as these assumptions. The figures are for the example's aircraft.
 
-- **A diversion is a straight line.** The tool knows nothing of terrain or airspace, so check that the way from each leg to its fallback is clear. A mission that climbs over a ridge and descends behind it can get a fallback straight back through the ridge.
+- **Only the zones given are known.** The tool has no map of terrain or airspace. A diversion is a straight line, and can go straight through a hill that has no zone.
+- **Zones must include the planner's own clearance.** The tool adds none, so a leg or a diversion may miss a zone by less than a millimetre. Allow for turns and for errors in position and height, on every side.
 - **No slope or turn is limited.** A leg's time comes from its distance over the ground, so one that goes straight up takes no time and costs only its climb. Check that the aircraft can fly each climb, descent and turn. A steep leg or diversion may cost more than is listed.
 - **Every drop is taken to work.** The legs after the last parcel's drop are costed as empty, and only the required reserve covers a stuck parcel. Carrying one for 142 km takes 56 Wh more than is listed. Launching with one parcel more than is delivered costs every leg as loaded.
 - **The wind is exactly as given,** everywhere and at every height, with no gusts. Only the required reserve covers a wrong forecast. Flying 115 km empty into 7 m/s takes 35 Wh more than is listed for 6 m/s.

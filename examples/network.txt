@@ -10,6 +10,14 @@ point ridge          1500  -24000  2050
 point nyanza_wait    -800  -31000  1950
 point hospital      -1200  -33000  1790
 
+# Everything up to 2,000 m is closed, which includes the clearance over the ridge's top.
+zone ridge below 2000
+  corner -4000 -24300
+  corner 7000 -24300
+  corner 7000 -23700
+  corner -4000 -23700
+end
+
 corridor valley
   fly south_gate
   fly river

@@ -1,6 +1,7 @@
 Mission nyanza_blood, wind from 090 at 6.5 m/s
 Entries: 25 of 30 (3 removed)
 Required reserve: 150 Wh
+Zones avoided: 1
 Chosen for approach low_pass: when wind from 0 to 180 up to 12
 
  #  Entry                        East   North   Alt   Time  Reserve  Fallback       Reserve there
@@ -8,7 +9,7 @@ Chosen for approach low_pass: when wind from 0 to 180 up to 12
  2  fly south_gate               1000   -2000  1950   1:32    860.8  muhanga                841.7
  3  fly ruhango                  3000  -14000  1950   9:16    791.1  ruhango_field          766.5
  4  lights on
- 5  fly ridge                    1500  -24000  2050  15:15    728.3  nyanza_field           688.0
+ 5  fly ridge                    1500  -24000  2050  15:15    728.3  ruhango_field          678.9
  6  lights off
  7  fly nyanza_wait              -800  -31000  1950  19:26    690.6  nyanza_field           676.5
  8  speed 20
