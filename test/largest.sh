@@ -53,3 +53,28 @@ awk 'BEGIN { for (n = 1; n <= 10000; n++) print "site s" n, n * 1000, -n * 1000,
 holding 500 > mission
 "$PROGRAM" --aircraft aircraft --wind 45/10 sites mission > out
 grep -qF 'Entries: 1005 of 1000000' out
+
+# Fifty legs, a hundred sites and five thousand zones. Every diversion passes close to the rocks,
+# and only the last zone shows that all the sites but the base are cut off. Each leg has a point in
+# its middle, which has to be judged in the same way.
+awk 'function zone(header, east, north, width, height) {
+  print "zone", header
+  print "corner", east, north
+  print "corner", east + width, north
+  print "corner", east + width, north + height
+  print "corner", east, north + height
+  print "end"
+}
+BEGIN {
+  print "site base -90000 -90000 900"
+  for (n = 1; n < 100; n++) print "site s" n, 30000 - n, 30000 - n, 0
+  for (n = 1; n < 5000; n++) zone("rock" n " below 500", 15000 + n, 16000 + n, 10, 10)
+  zone("border", 25000, 25000, 100, 3000)
+  print "pattern shuttle\noffset 0 0 0\noffset 50 0 0\noffset 100 0 0\noffset 50 0 0\nend"
+  print "point wait 0 300 900"
+  print "mission m\nlaunch base parcels 0\nhold shuttle at wait laps 24\nland base\nend"
+}' > terrain
+"$PROGRAM" --aircraft aircraft --wind 45/10 terrain > out
+grep -qF 'Entries: 52 of 1000000' out
+grep -qF 'Zones avoided: 5000' out
+[ "$(grep -c ' fly .* base ' out)" = 50 ]
