@@ -3,6 +3,7 @@ import ./diversion { is_never_stranded, safe_plans_never_strand }
 import ./plan { Conditions, Plan, is_as_good, start_of }
 import ./route { Route, moves, state_after }
 import ./shorten { is_same_flight, shorten }
+import ./trespass { never_enters_a_zone, safe_plans_never_enter_a_zone }
 
 // `route` is the shortened one, and `plan` has a row for each of its entries.
 pub data Compiled { route: Route, plan: Plan }
@@ -32,6 +33,11 @@ pub fn compile(day: Conditions, full: Route) -> Compiled {
   // Wherever the aircraft has to turn away, it can land with its reserve.
   claim if succeeds { is_never_stranded(day, result.plan, result.route) } by {
     safe_plans_never_strand(day, result.plan, result.route)
+  }
+
+  // Whether it keeps to the list or turns away, it's never in a zone.
+  claim if succeeds { never_enters_a_zone(day, result.plan, result.route) } by {
+    safe_plans_never_enter_a_zone(day, result.plan, result.route)
   }
 
   // The aircraft is never told to do anything at a speed that it can't fly.

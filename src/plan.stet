@@ -185,9 +185,18 @@ pub fn Conditions.best_clear_site(
   cheapest = try @cheapest_site(at_end, load)
   if @first_obstacle(from, at_end.position, cheapest.0.position) is none { return cheapest }
 
-  ranked = @sites
-    .filter_map(site => (site, try @aircraft.trip(at_end, load, site.position, @wind.drift)))
-    .sorted_by(((_, trip)) => trip.energy)
+  in_range =
+    @sites.filter_map(site => (site, try @aircraft.trip(at_end, load, site.position, @wind.drift)))
+  spec unranked = in_range
+  ranked = in_range.sorted_by(((_, trip)) => trip.energy)
+  prove if outruns(at_end.settings.speed, @wind.drift) {
+    every site: Place, trip: Trip {
+      if @is_diversion(site, trip, from, at_end, load) {
+        unranked.has((site, trip)) and ranked.has((site, trip))
+      }
+    }
+  }
+
   ranked.first_where(((site, _)) => @first_obstacle(from, at_end.position, site.position) is none)
 }
 
