@@ -56,6 +56,8 @@ pub spec fn Aircraft.is_true_trip(
 // Returns none if the flight would outlast any battery.
 pub fn Aircraft.trip(self, state: State, load: Load, to: Position, drift: Drift) -> Trip? {
   require @power.has(state.settings.speed)
+  claim never panics
+  claim terminates
   claim if result is some(trip) { @is_true_trip(trip, state, load, to, drift) }
   claim if outruns(state.settings.speed, drift) {
     every trip: Trip {

@@ -1,6 +1,7 @@
 // Joins the passes that stand between an expanded mission and its list.
+import ./charge { is_safe_route }
 import ./diversion { is_never_stranded, safe_plans_never_strand }
-import ./plan { Conditions, Plan, is_as_good, start_of }
+import ./plan { Conditions, Plan, Refusal, is_as_good, start_of }
 import ./route { Route, moves, state_after }
 import ./shorten { is_same_flight, shorten }
 import ./trespass { never_enters_a_zone, safe_plans_never_enter_a_zone }
@@ -48,6 +49,9 @@ pub fn compile(day: Conditions, full: Route) -> Compiled {
   claim every other: Plan {
     if day.is_safe_plan(other, short) { succeeds }
   }
+
+  // Shortening never causes a refusal, for want of a clear fallback or for anything else.
+  claim if is_safe_route(day, full) { succeeds or fails Refusal.too_long(_) }
 
   // No safe plan of this list has a better fallback on any leg.
   claim if succeeds {

@@ -156,7 +156,7 @@ proof fn fallback_is_reachable_from_anywhere(
 }
 
 // A straight flight climbs no more than two flights between the same places.
-proof fn climbs_add(cost: Int, factor: Int, rise: Int, next_factor: Int, next_rise: Int) {
+pub proof fn climbs_add(cost: Int, factor: Int, rise: Int, next_factor: Int, next_rise: Int) {
   require cost >= 0, factor >= 0, next_factor >= 0
   claim cost * max(factor * rise + next_factor * next_rise, 0)
     <= factor * (cost * max(rise, 0)) + next_factor * (cost * max(next_rise, 0))

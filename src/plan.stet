@@ -1,6 +1,7 @@
 // Predicts the reserve at each entry of a route, and gives each leg a fallback landing site.
 import ./aircraft { Aircraft, Load, Trip }
 import ./airspace { Triangle }
+import ./charge { charge_after, charge_after_entry, is_safe_route, safe_lists_begin_safely }
 import ./route { Airspeed, Entry, Place, Position, Route, State, state_after }
 import ./wind { Wind, outruns }
 import ./zone { Zone }
@@ -260,6 +261,11 @@ fn Conditions.plan_row(self, entry: Entry, state: State, load: Load, before: Int
     }
   }
 
+  spec left = charge_after_entry(self, entry, state, load, before)
+  claim if 0 <= before <= @aircraft.battery {
+    if succeeds { left == result.reserve } else { left is none }
+  }
+
   if entry is not :set(_) {
     speed = state.settings.speed
     if not @aircraft.power.has(speed) { fail Reason.unknown_speed(speed) }
@@ -289,6 +295,10 @@ pub fn Conditions.plan(self, route: Route) -> Plan {
     }
   }
 
+  claim succeeds == (is_safe_route(self, route) and 1 + route.entries.size <= @aircraft.max_entries)
+  claim if 1 + route.entries.size > @aircraft.max_entries { fails Refusal.too_long(_) }
+
+  proof safe_lists_begin_safely(self, route, route.entries)
   needed = 1 + route.entries.size
   if needed > @aircraft.max_entries { fail Refusal.too_long(needed) }
   pad = route.launch.position
@@ -301,6 +311,7 @@ pub fn Conditions.plan(self, route: Route) -> Plan {
     invariant state == state_after(start_of(route, @aircraft), route.entries[..at])
     invariant drops == route.entries[..at].count(done => done is :act(:drop))
     invariant reserve == if at == 0 { launch_reserve } else { rows[at - 1].reserve }
+    invariant charge_after(self, route, route.entries[..at]) == reserve
     invariant every other: Plan {
       if @is_safe_plan(other, route) {
         every done, row in rows { is_as_good(row, other.rows[done]) }

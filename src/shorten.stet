@@ -1,5 +1,8 @@
 // Removes the entries that make no difference to the flight.
 import ./aircraft { Load }
+import ./charge {
+  charge_after, is_no_worse, keeps_fallback, same_entry_is_no_worse, stretched_leg_is_no_worse,
+}
 import ./plan { Conditions, start_of }
 import ./route { Entry, Move, Position, Route, Settings, State, moves, state_after }
 
@@ -76,6 +79,9 @@ fn is_needed_for_fallback(
   to: Position,
 ) -> Bool {
   claim if day.zones.is_empty() { not result }
+  claim if not result and day.is_safe_speed(state.settings.speed) {
+    keeps_fallback(day, from, state, load, to)
+  }
 
   // This saves searching the sites.
   if day.zones.is_empty() { return false }
@@ -92,6 +98,7 @@ pub fn shorten(day: Conditions, route: Route) -> List<Entry> {
   spec launched = start_of(route, day.aircraft)
   claim is_same_flight(moves(launched, route.entries), moves(launched, result))
   claim result.size <= route.entries.size
+  claim is_no_worse(charge_after(day, route, result), charge_after(day, route, route.entries))
 
   (start, entries) = (start_of(route, day.aircraft), route.entries)
   var short = List<Entry>()
@@ -107,6 +114,9 @@ pub fn shorten(day: Conditions, route: Route) -> List<Entry> {
     invariant state_after(start, short) == State { position: state.position, settings: written }
     invariant is_same_flight(moves(start, entries[..at]), moves(start, short))
     invariant short.size + count_differences(written, state.settings) <= at
+    invariant drops == entries[..at].count(done => done is :act(:drop))
+    invariant drops == short.count(done => done is :act(:drop))
+    invariant is_no_worse(charge_after(day, route, short), charge_after(day, route, entries[..at]))
     invariant if leg_start is some(from) {
       short.size > 0
         and short[short.size - 1] is :fly(_)
@@ -120,13 +130,16 @@ pub fn shorten(day: Conditions, route: Route) -> List<Entry> {
       :set(_) => {}
       :fly(place) if place.position == state.position => {}
       :fly(place)
-        if leg_start is some(from)
-          and written == state.settings
-          and is_on_the_way(state.position, from, place.position)
-          and not is_needed_for_fallback(day, from, state, load, place.position) =>
-            short[short.size - 1] = entry
+          if leg_start is some(from)
+            and written == state.settings
+            and is_on_the_way(state.position, from, place.position)
+            and not is_needed_for_fallback(day, from, state, load, place.position) => {
+        proof stretched_leg_is_no_worse(day, route, short, entries[..at], place)
+        short[short.size - 1] = entry
+      }
       :fly(_) | :act(_) => {
         for change in written.changes_to(state.settings) { short.push(:set(change)) }
+        proof same_entry_is_no_worse(day, route, short, entries[..at], entry)
         short.push(entry)
         written = state.settings
         leg_start = if entry is :fly(_) { state.position } else { none }
