@@ -156,6 +156,8 @@ fn Clearance.holds_towards(self, one: Clearance, other: Clearance) -> Bool {
       and (other.depth >= 0 or other.gap * @depth > @gap * other.depth)
 }
 
+// If the triangle's sides are beyond the line wherever they're at the zone's heights, so is the
+// rest.
 proof fn sides_settle_the_inside(a: Clearance, b: Clearance, c: Clearance, weights: Weights) {
   require a.holds_towards(b, c), b.holds_towards(c, a), c.holds_towards(a, b)
   require weights.are_valid(), weights.a * a.depth + weights.b * b.depth + weights.c * c.depth >= 0
@@ -172,9 +174,7 @@ proof fn sides_settle_the_inside(a: Clearance, b: Clearance, c: Clearance, weigh
   )
   prove a_in + b_in + c_in > 0
   prove gap > 0
-  prove depth_in >= 0
   if a_out + b_out + c_out > 0 {
-    prove depth_out < 0
     prove if a.depth < 0 { a.gap * depth_in > gap * a.depth }
     prove if b.depth < 0 { b.gap * depth_in > gap * b.depth }
     prove if c.depth < 0 { c.gap * depth_in > gap * c.depth }

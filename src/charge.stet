@@ -5,7 +5,7 @@ import ./diversion { climbs_add }
 import ./flight_lemmas { flights_add }
 import ./plan { Conditions, load_after, start_of }
 import ./route { Entry, Place, Position, Route, State, state_after }
-import ./wind { Drift, arrives_within, flight_time, longest_flight, outruns }
+import ./wind { Drift, arrives_within, outruns }
 
 // Whether the leg has a clear site that can be reached by spending no more than `budget`.
 pub spec fn has_fallback(
@@ -115,7 +115,7 @@ pub proof fn more_charge_never_hurts(
   }
 }
 
-// One straight leg costs no more than two legs by way of `middle`.
+// Leaving out `middle` does no harm, so long as the second leg's fallback is kept.
 pub proof fn joined_leg_is_no_worse(
   day: Conditions,
   state: State,
@@ -146,6 +146,7 @@ pub proof fn joined_leg_is_no_worse(
   trips_add(day.aircraft, day.wind.drift, state, load, middle.position, to.position, first, second)
 }
 
+// The straight way takes no longer and climbs no more, so it's within a battery's range too.
 proof fn trips_add(
   aircraft: Aircraft,
   drift: Drift,
@@ -174,9 +175,7 @@ proof fn trips_add(
     speed,
     drift,
   )
-  prove first.time + second.time <= longest_flight
   prove arrives_within(first.time + second.time, from, to, speed, drift)
-  prove flight_time(from, to, speed, drift) is some(time) and time <= first.time + second.time
   trip = aircraft.trip(state, load, to, drift) else return
   (watts, climb) = match load {
     :loaded => (aircraft.power[speed].loaded, aircraft.climb.loaded)
@@ -184,11 +183,8 @@ proof fn trips_add(
   }
 
   climbs_add(climb, 1, middle.altitude - from.altitude, 1, to.altitude - middle.altitude)
-  prove trip.time <= first.time + second.time
   prove watts * trip.time <= watts * first.time + watts * second.time
-  prove trip.energy == watts * trip.time + climb * max(to.altitude - from.altitude, 0)
   prove first.energy == watts * first.time + climb * max(middle.altitude - from.altitude, 0)
-  prove second.energy == watts * second.time + climb * max(to.altitude - middle.altitude, 0)
 }
 
 // Both lists have brought the aircraft to the same state, and get the same entry next.
@@ -250,6 +246,5 @@ pub proof fn stretched_leg_is_no_worse(
   same_entry_is_no_worse(day, route, short, long, :fly(to))
   :fly(middle) = short[short.size - 1] else return
   before = charge_after(day, route, earlier) else return
-  prove load_after(route.parcels, earlier) == load
   joined_leg_is_no_worse(day, state_after(start, earlier), load, middle, to, before)
 }

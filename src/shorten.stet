@@ -135,7 +135,14 @@ pub fn shorten(day: Conditions, route: Route) -> List<Entry> {
             and is_on_the_way(state.position, from, place.position)
             and not is_needed_for_fallback(day, from, state, load, place.position) => {
         proof stretched_leg_is_no_worse(day, route, short, entries[..at], place)
+        spec earlier = moves(start, short[..short.size - 1])
+
+        // The last leg ended here.
+        prove moves(start, short) == earlier + [Move.leg(from, state.position, written)]
         short[short.size - 1] = entry
+
+        // Now it ends at the next point, and nothing before it has changed.
+        prove moves(start, short) == earlier + [Move.leg(from, place.position, written)]
       }
       :fly(_) | :act(_) => {
         for change in written.changes_to(state.settings) { short.push(:set(change)) }

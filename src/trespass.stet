@@ -80,6 +80,8 @@ proof fn diversions_stay_in_the_triangle(zone: Zone, from: Position, to: Positio
     }
 
     prove weights.are_valid()
+
+    // Those weights give the very point where the aircraft is.
     prove triangle.point(weights) == towards(towards(exactly(from), to, flown), site, diverted)
   }
 }

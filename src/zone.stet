@@ -38,67 +38,6 @@ pub spec fn Zone.holds(self, point: ExactPoint) -> Bool {
   }
 }
 
-// In any direction, no point of a zone is further out than its furthest corner.
-pub proof fn furthest_is_a_corner(
-  zone: Zone,
-  point: ExactPoint,
-  east: Int,
-  north: Int,
-  limit: Int,
-) {
-  require point.scale > 0, zone.holds(point)
-  require every corner in zone.corners { east * corner.east + north * corner.north <= limit }
-  claim east * point.east + north * point.north <= point.scale * limit
-
-  at = furthest(zone.corners, east, north)
-  (from, corner, to) = (before(zone.corners, at), zone.corners[at], after(zone.corners, at))
-  prove turn_at(zone.corners, at) > 0
-  prove point.is_left_of(from, corner) and point.is_left_of(corner, to)
-  wedge_points_back(
-    (from.east - corner.east, from.north - corner.north),
-    (to.east - corner.east, to.north - corner.north),
-    (point.east - point.scale * corner.east, point.north - point.scale * corner.north),
-    (east, north),
-  )
-}
-
-spec fn furthest(corners: [Corner], east: Int, north: Int) -> Int {
-  claim if corners.size > 0 {
-    0 <= result < corners.size and every other in corners {
-      east * other.east + north * other.north
-        <= east * corners[result].east + north * corners[result].north
-    }
-  }
-
-  if corners.size <= 1 { return 0 }
-  last = corners.size - 1
-  best = furthest(corners[..last], east, north)
-  if east * corners[last].east + north * corners[last].north
-      > east * corners[best].east + north * corners[best].north {
-    last
-  } else {
-    best
-  }
-}
-
-spec fn cross(u: (Int, Int), v: (Int, Int)) -> Int { u.0 * v.1 - u.1 * v.0 }
-spec fn dot(u: (Int, Int), v: (Int, Int)) -> Int { u.0 * v.0 + u.1 * v.1 }
-
-// If neither side of a wedge gains any ground in a direction, nothing between them does.
-proof fn wedge_points_back(
-  left: (Int, Int),
-  right: (Int, Int),
-  between: (Int, Int),
-  direction: (Int, Int),
-) {
-  require cross(right, left) > 0, cross(right, between) >= 0, cross(between, left) >= 0
-  require dot(left, direction) <= 0, dot(right, direction) <= 0
-  claim dot(between, direction) <= 0
-
-  prove cross(right, left) * dot(between, direction)
-    == cross(between, left) * dot(right, direction) + cross(right, between) * dot(left, direction)
-}
-
 pub type Flaw = too_few | repeated(Corner) | in_line(Corner) | bends_back(Corner) | crosses_itself
 
 // The corners may go round in either direction.
@@ -161,4 +100,64 @@ fn turn_at(corners: [Corner], at: Int) -> Int {
   (from, corner, to) = (before(corners, at), corners[at], after(corners, at))
   (corner.east - from.east) * (to.north - corner.north)
     - (corner.north - from.north) * (to.east - corner.east)
+}
+
+// In any direction, no point of a zone is further out than its furthest corner.
+pub proof fn furthest_is_a_corner(
+  zone: Zone,
+  point: ExactPoint,
+  east: Int,
+  north: Int,
+  limit: Int,
+) {
+  require point.scale > 0, zone.holds(point)
+  require every corner in zone.corners { east * corner.east + north * corner.north <= limit }
+  claim east * point.east + north * point.north <= point.scale * limit
+
+  at = furthest(zone.corners, east, north)
+  (from, corner, to) = (before(zone.corners, at), zone.corners[at], after(zone.corners, at))
+  prove turn_at(zone.corners, at) > 0
+  wedge_points_back(
+    (from.east - corner.east, from.north - corner.north),
+    (to.east - corner.east, to.north - corner.north),
+    (point.east - point.scale * corner.east, point.north - point.scale * corner.north),
+    (east, north),
+  )
+}
+
+spec fn furthest(corners: [Corner], east: Int, north: Int) -> Int {
+  claim if corners.size > 0 {
+    0 <= result < corners.size and every other in corners {
+      east * other.east + north * other.north
+        <= east * corners[result].east + north * corners[result].north
+    }
+  }
+
+  if corners.size <= 1 { return 0 }
+  last = corners.size - 1
+  best = furthest(corners[..last], east, north)
+  if east * corners[last].east + north * corners[last].north
+      > east * corners[best].east + north * corners[best].north {
+    last
+  } else {
+    best
+  }
+}
+
+spec fn cross(u: (Int, Int), v: (Int, Int)) -> Int { u.0 * v.1 - u.1 * v.0 }
+spec fn dot(u: (Int, Int), v: (Int, Int)) -> Int { u.0 * v.0 + u.1 * v.1 }
+
+// If neither side of a wedge gains any ground in a direction, nothing between them does.
+proof fn wedge_points_back(
+  left: (Int, Int),
+  right: (Int, Int),
+  between: (Int, Int),
+  direction: (Int, Int),
+) {
+  require cross(right, left) > 0, cross(right, between) >= 0, cross(between, left) >= 0
+  require dot(left, direction) <= 0, dot(right, direction) <= 0
+  claim dot(between, direction) <= 0
+
+  prove cross(right, left) * dot(between, direction)
+    == cross(between, left) * dot(right, direction) + cross(right, between) * dot(left, direction)
 }
