@@ -85,19 +85,21 @@ An accepted mission is only as safe as these assumptions. The figures are for th
 - **The wind is exactly as given,** everywhere and at every height, with no gusts. Only the required reserve covers a wrong forecast. Flying 115 km empty into 7 m/s takes 35 Wh more than is listed for 6 m/s.
 
 ## What's proved, and what's tested
-These are proved, for any expanded mission, energy table and wind:
+These are proved, for any expanded mission, energy table, wind and zones:
 
 - Shortening keeps the path, the drops and the landing, in order and with the same settings for each. It never lengthens the list.
 - Each predicted reserve is just what the table gives for the legs' times, and none is below the required reserve.
 - The speed on every leg, at every drop and at the landing has a row in the table, and is faster than the wind.
 - No flight is timed as shorter than it is, and none as longer than the rounding above makes it.
-- Every leg has a fallback among the sites. From any point of the leg, the aircraft can fly straight there and land with the required reserve. No other site leaves more from the end of the leg.
+- Every leg has a fallback among the sites. From any point of the leg, the aircraft can fly straight there and land with the required reserve. No other site that's found to be clear leaves more from the end of the leg.
+- The launch is in no zone. Nor is any point of a leg, or of the straight diversion from any point of a leg to its fallback.
 - An accepted list fits the aircraft.
-- A shortened list is refused only if it doesn't fit, or no choice of fallbacks would keep those rules.
+- A shortened list is refused only if it doesn't fit, its launch is found to be in a zone, or no choice of fallbacks among the sites that are found to be clear would keep those rules.
+- Shortening never causes a refusal. If the expanded mission would be accepted unshortened, given room for it, the only refusal it can get is that its list is too long.
 
 These are proved of the command around that:
 
-- The aircraft's file and the mission files are the ones that were named, in order. The aircraft, the sites and the mission that are read from them, and the wind, reach the expansion and the planning unchanged.
+- The aircraft's file and the mission files are the ones that were named, in order. The aircraft, the sites, the zones and the mission that are read from them, and the wind, reach the expansion and the planning unchanged.
 - The expanded mission has the launch and the parcels that were read, and ends by flying to its landing site and landing.
 - The table has a row for each entry of the plan, in order. Each row after the launch has that entry's number, words, position and fallback. Every reserve is the plan's, rounded down to a tenth of a Wh.
 - That table ends the text that's written, which is written once, and only if the mission was accepted. Given a valid command line that doesn't ask for help, the exit code is 0 just when the write succeeded. It's 1 for a refused mission.
@@ -105,14 +107,17 @@ These are proved of the command around that:
 The proofs stop there. These are only tested:
 
 - Reading the words of the files and of `--wind`, and refusing a repeated option.
+- That just the convex outlines are accepted. The proofs take a zone to be what's on the inner side of all its sides, and it takes a convex outline for that to be all that it encloses.
+- That a zone is never found in the way when it isn't. Only the other half, that none is missed, is proved. A model that works in another way has to agree exactly (src/airspace.tests).
 - The rest of the expansion: corridors, holds, approaches, their settings, and the choices by wind. The sum that places an offset is proved, but not what's given to it.
 - Turning the wind into east and north parts, with no more error than the airspeed that's kept back. The proofs start from those parts, and the test tries every wind that can be given.
-- That no redundant entry is left, and that the first of equal fallbacks is chosen.
+- That no redundant entry is left, which points stay for a fallback's sake, and that the first of equal fallbacks is chosen.
+- That a mission with no zones gets the answer that it did before there were any.
 - The *Time* column, the launch's name, the summary, the headings and the layout.
-- What a refusal says. Rounding its shortfall up is proved, but not which shortfall is printed.
+- What a refusal says. Rounding its shortfall up is proved, but not which shortfall, site or zone is named.
 - That a well-written mission gets as far as being planned, and that no input crashes the program.
 
-Generated aircraft, winds and missions, which use the whole language, are run through the command. Every word that it prints, but for the count of removed entries, is compared with an independent model's (src/review.tests). A second model flies printed lists in the unrounded wind, and diverts from points along each leg. It never finds less energy than a list promised (src/model.tests).
+Generated aircraft, winds, zones and missions, which use the whole language, are run through the command. Every word that it prints, but for the count of removed entries, is compared with an independent model's (src/review.tests). A second model flies printed lists in the unrounded wind, and diverts from points along each leg. It never finds less energy than a list promised (src/model.tests).
 
 One thing that the proofs use is checked at run time: that the wind's parts come to at most 0.01 mm/s more than its speed.
 
