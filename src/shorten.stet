@@ -143,9 +143,17 @@ pub fn shorten(day: Conditions, route: Route) -> List<Entry> {
 
         // Now it ends at the next point, and nothing before it has changed.
         prove moves(start, short) == earlier + [Move.leg(from, place.position, written)]
+
+        // The long list gains that leg's last piece.
+        prove moves(start, entries[..at + 1])
+          == moves(start, entries[..at]) + [Move.leg(state.position, place.position, written)]
       }
       :fly(_) | :act(_) => {
         for change in written.changes_to(state.settings) { short.push(:set(change)) }
+
+        // The changes move nothing, and bring the short list's settings up to date.
+        prove is_same_flight(moves(start, entries[..at]), moves(start, short))
+        prove state_after(start, short) == state
         proof same_entry_is_no_worse(day, route, short, entries[..at], entry)
         short.push(entry)
         written = state.settings
