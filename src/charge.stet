@@ -4,19 +4,20 @@ import ./aircraft { Aircraft, Load, Trip }
 import ./diversion { climbs_add }
 import ./flight_lemmas { flights_add }
 import ./plan { Conditions, load_after, start_of }
-import ./route { Entry, Place, Position, Route, State, state_after }
+import ./route { Entry, FallbackChoice, Place, Position, Route, State, state_after }
 import ./wind { Drift, arrives_within, outruns }
 
-// Whether the leg has a clear site that can be reached by spending no more than `budget`.
+// Whether the leg has an allowed, clear site that can be reached by spending no more than `budget`.
 pub spec fn has_fallback(
   day: Conditions,
   state: State,
   load: Load,
   to: Position,
+  choice: FallbackChoice,
   budget: Int,
 ) -> Bool {
   any site: Place, trip: Trip {
-    day.is_diversion(site, trip, state.position, State { ..state, position: to }, load)
+    day.is_diversion(choice, site, trip, state.position, State { ..state, position: to }, load)
       and trip.energy <= budget
   }
 }
@@ -33,7 +34,7 @@ pub spec fn charge_after_entry(
   if entry is not :set(_) and not day.is_safe_speed(state.settings.speed) { return none }
   var left = before
   if entry is :act(:land) { left -= day.aircraft.landing }
-  if entry is :fly(to) {
+  if entry is :fly(to, choice) {
     trip = try day.aircraft.trip(state, load, to.position, day.wind.drift)
     left -= trip.energy
     if not has_fallback(
@@ -41,6 +42,7 @@ pub spec fn charge_after_entry(
       state,
       load,
       to.position,
+      choice,
       left - day.aircraft.landing - day.aircraft.reserve,
     ) {
       return none
@@ -91,10 +93,11 @@ pub spec fn keeps_fallback(
   state: State,
   load: Load,
   to: Position,
+  choice: FallbackChoice,
 ) -> Bool {
   every site: Place, trip: Trip {
-    if day.is_diversion(site, trip, state.position, State { ..state, position: to }, load) {
-      has_fallback(day, State { ..state, position: from }, load, to, trip.energy)
+    if day.is_diversion(choice, site, trip, state.position, State { ..state, position: to }, load) {
+      has_fallback(day, State { ..state, position: from }, load, to, choice, trip.energy)
     }
   }
 }
@@ -122,24 +125,25 @@ pub proof fn joined_leg_is_no_worse(
   load: Load,
   middle: Place,
   to: Place,
+  choice: FallbackChoice,
   before: Int,
 ) {
   spec midway = State { ..state, position: middle.position }
 
   require before <= day.aircraft.battery
   require if day.is_safe_speed(state.settings.speed) {
-    keeps_fallback(day, state.position, midway, load, to.position)
+    keeps_fallback(day, state.position, midway, load, to.position, choice)
   }
 
-  claim if charge_after_entry(day, :fly(middle), state, load, before) is some(left) {
+  claim if charge_after_entry(day, :fly(middle, choice), state, load, before) is some(left) {
     is_no_worse(
-      charge_after_entry(day, :fly(to), state, load, before),
-      charge_after_entry(day, :fly(to), midway, load, left),
+      charge_after_entry(day, :fly(to, choice), state, load, before),
+      charge_after_entry(day, :fly(to, choice), midway, load, left),
     )
   }
 
-  left = charge_after_entry(day, :fly(middle), state, load, before) else return
-  if charge_after_entry(day, :fly(to), midway, load, left) is none { return }
+  left = charge_after_entry(day, :fly(middle, choice), state, load, before) else return
+  if charge_after_entry(day, :fly(to, choice), midway, load, left) is none { return }
   first = day.aircraft.trip(state, load, middle.position, day.wind.drift) else return
   second = day.aircraft.trip(midway, load, to.position, day.wind.drift) else return
   prove day.wind.is_slower_than(state.settings.speed)
@@ -225,26 +229,27 @@ pub proof fn stretched_leg_is_no_worse(
   short: [Entry],
   long: [Entry],
   to: Place,
+  choice: FallbackChoice,
 ) {
   spec start = start_of(route, day.aircraft)
   spec earlier = short[..max(short.size - 1, 0)]
   spec state = state_after(start, long)
   spec load = load_after(route.parcels, long)
 
-  require short.last() is some(:fly(_))
+  require short.last() is some(:fly(_, last_choice)) and last_choice == choice
   require state_after(start, short) == state, load_after(route.parcels, short) == load
   require is_no_worse(charge_after(day, route, short), charge_after(day, route, long))
   require if day.is_safe_speed(state.settings.speed) {
-    keeps_fallback(day, state_after(start, earlier).position, state, load, to.position)
+    keeps_fallback(day, state_after(start, earlier).position, state, load, to.position, choice)
   }
 
   claim is_no_worse(
-    charge_after(day, route, earlier + [Entry.fly(to)]),
-    charge_after(day, route, long + [Entry.fly(to)]),
+    charge_after(day, route, earlier + [Entry.fly(to, choice)]),
+    charge_after(day, route, long + [Entry.fly(to, choice)]),
   )
 
-  same_entry_is_no_worse(day, route, short, long, :fly(to))
-  :fly(middle) = short[short.size - 1] else return
+  same_entry_is_no_worse(day, route, short, long, :fly(to, choice))
+  :fly(middle, _) = short[short.size - 1] else return
   before = charge_after(day, route, earlier) else return
-  joined_leg_is_no_worse(day, state_after(start, earlier), load, middle, to, before)
+  joined_leg_is_no_worse(day, state_after(start, earlier), load, middle, to, choice, before)
 }

@@ -3,7 +3,7 @@
 import ./aircraft { Load, table_energy }
 import ./flight_lemmas { flights_add, flights_scale }
 import ./plan { Conditions, Leg, Plan, load_after, start_of }
-import ./route { Place, Route, State, state_after }
+import ./route { FallbackChoice, Place, Route, State, state_after }
 import ./wind { is_enough_time }
 
 // Whether the aircraft can leave the leg `part / whole` of the way along, fly straight to the
@@ -60,7 +60,7 @@ pub spec fn has_a_way_out(
 
 pub spec fn is_never_stranded(day: Conditions, plan: Plan, route: Route) -> Bool {
   plan.rows.size == route.entries.size and every at, entry in route.entries {
-    if entry is :fly(to) {
+    if entry is :fly(to, _) {
       plan.rows[at].leg is some(leg)
         and has_a_way_out(
           day,
@@ -78,12 +78,12 @@ pub proof fn safe_plans_never_strand(day: Conditions, plan: Plan, route: Route) 
   require day.is_safe_plan(plan, route)
   claim is_never_stranded(day, plan, route)
 
-  prove every leg: Leg, state: State, load: Load, to: Place, before: Int {
-    if day.is_safe_leg(leg, state, load, to, before) {
+  prove every leg: Leg, state: State, load: Load, to: Place, choice: FallbackChoice, before: Int {
+    if day.is_safe_leg(leg, state, load, to, choice, before) {
       has_a_way_out(day, leg, state, load, to, before)
     }
   } by {
-    safe_legs_have_a_way_out(day, leg, state, load, to, before)
+    safe_legs_have_a_way_out(day, leg, state, load, to, choice, before)
   }
 }
 
@@ -93,9 +93,10 @@ proof fn safe_legs_have_a_way_out(
   state: State,
   load: Load,
   to: Place,
+  choice: FallbackChoice,
   before: Int,
 ) {
-  require day.is_safe_leg(leg, state, load, to, before)
+  require day.is_safe_leg(leg, state, load, to, choice, before)
   claim has_a_way_out(day, leg, state, load, to, before)
 
   prove every part: Int, whole: Int {
@@ -103,7 +104,7 @@ proof fn safe_legs_have_a_way_out(
       can_divert(day, leg, state, load, to, before, part, whole, detour_time(leg, part, whole))
     }
   } by {
-    fallback_is_reachable_from_anywhere(day, leg, state, load, to, before, part, whole)
+    fallback_is_reachable_from_anywhere(day, leg, state, load, to, choice, before, part, whole)
   }
 }
 
@@ -113,11 +114,12 @@ proof fn fallback_is_reachable_from_anywhere(
   state: State,
   load: Load,
   to: Place,
+  choice: FallbackChoice,
   before: Int,
   part: Int,
   whole: Int,
 ) {
-  require day.is_safe_leg(leg, state, load, to, before), 0 <= part <= whole, whole > 0
+  require day.is_safe_leg(leg, state, load, to, choice, before), 0 <= part <= whole, whole > 0
   claim can_divert(day, leg, state, load, to, before, part, whole, detour_time(leg, part, whole))
 
   (from, end, site) = (state.position, to.position, leg.fallback.site.position)

@@ -26,13 +26,13 @@ pub fn expand(program: Program, defaults: Settings, wind: Wind) -> Expansion {
   }
 
   claim if succeeds {
-    result.route.entries.last_items(2) == [Entry.fly(written.landing), :act(:land)]
+    result.route.entries.last_items(2) == [Entry.fly(written.landing, :automatic), :act(:land)]
   }
 
   mission = program.mission
   var expander = Expander { wind, settings: defaults }
   expander.add_steps(program.library, mission.steps, depth: 0)
-  expander.add(:fly(mission.landing))
+  expander.add(:fly(mission.landing, :automatic))
   expander.add(:act(:land))
   route = Route { launch: mission.launch, parcels: mission.parcels, entries: expander.entries }
   Expansion { route, choices: expander.choices.keys() }
@@ -60,7 +60,7 @@ fn Expander.add_steps(edit self, library: Library, steps: [Step], depth: Int) {
   if depth > max_nesting { fail Problem.too_deep }
   for step in steps {
     match step {
-      :fly(place) => @add(:fly(place))
+      :fly(place) => @add(:fly(place, :automatic))
       :set(change) => @add(:set(change))
       :follow(corridor, is_reversed) => {
         (first, outer) = (@entries.size, @settings)
@@ -72,7 +72,8 @@ fn Expander.add_steps(edit self, library: Library, steps: [Step], depth: Int) {
       :hold(pattern, place, laps) => {
         outer = @settings
         lap = entries_at(place, pattern, @choose("pattern {pattern}", library.patterns[pattern]))
-        first_point = lap.first_where(entry => entry is :fly(_)) else panic("a pattern has points")
+        first_point =
+          lap.first_where(entry => entry is :fly(_, _)) else panic("a pattern has points")
         for _ in 0..laps {
           for entry in lap { @add(entry) }
           @add(first_point)
@@ -100,7 +101,7 @@ fn entries_at(place: Place, part: Str, steps: [LocalStep]) -> List<Entry> {
         points += 1
         name = "{place.name}/{part}/{points}"
         position = shifted(place.position, offset) else fail Problem.off_the_map(name)
-        entries.push(:fly(Place { name, position }))
+        entries.push(:fly(Place { name, position }, :automatic))
       }
     }
   }
@@ -128,7 +129,7 @@ fn Expander.reverse_from(edit self, first: Size, before: Settings) {
   var legs = List<(Place, Settings)>(), settings = before
   for entry in take @entries.split_off(first) {
     match take entry {
-      :fly(place) => legs.push((place, settings))
+      :fly(place, _) => legs.push((place, settings))
       :set(change) => settings = settings.after(change)
       :act(_) => panic("a corridor has no drop or landing")
     }
@@ -137,6 +138,6 @@ fn Expander.reverse_from(edit self, first: Size, before: Settings) {
   @settings = before
   for at in reverse 0..legs.size {
     @change_to(legs[(at + 1) % legs.size].1)
-    @add(:fly(legs[at].0))
+    @add(:fly(legs[at].0, :automatic))
   }
 }

@@ -23,7 +23,7 @@ fn legs(parts: Str, steps: Str) -> List<Text> {
     match entry {
       :set(:speed(next)) => speed = next
       :set(:lights(lights)) => star = if lights is :on { "*" } else { "" }
-      :fly(place) => names.push("{place.name} {speed}{star}")
+      :fly(place, _) => names.push("{place.name} {speed}{star}")
       :act(action) => names.push(action.name)
     }
   }
@@ -96,19 +96,22 @@ test "an approach is measured from the place that it delivers to" {
   pass = "approach pass; lights on; offset -300 40 60; speed 20; offset 1 2 30; drop; end"
   expect legs(pass, "deliver pass at b")
     == ["b/pass/1 25*", "b/pass/2 20*", "drop", "base 25", "land"]
-  expect route_of(pass, "deliver pass at b").entries[1] == :fly(Place {
-    name: "b/pass/1",
-    position: Position { east: 200, north: 2040, altitude: 1660 },
-  })
+  expect route_of(pass, "deliver pass at b").entries[1] == :fly(
+    Place { name: "b/pass/1", position: Position { east: 200, north: 2040, altitude: 1660 } },
+    :automatic,
+  )
 }
 
 test "an offset moves each way along each axis" {
   (east, north, up) = (each(-7, 7), each(-20, 20), each(-300, 300))
   pass = "approach pass; offset {east} {north} {up}; drop; end"
-  expect route_of(pass, "deliver pass at b").entries[0] == :fly(Place {
-    name: "b/pass/1",
-    position: Position { east: 500 + east, north: 2000 + north, altitude: 1600 + up },
-  })
+  expect route_of(pass, "deliver pass at b").entries[0] == :fly(
+    Place {
+      name: "b/pass/1",
+      position: Position { east: 500 + east, north: 2000 + north, altitude: 1600 + up },
+    },
+    :automatic,
+  )
 }
 
 test "an offset may reach each edge of the map, but not pass it" {
@@ -139,7 +142,7 @@ const windy = """
   """
 
 fn chosen(parts: Str, wind: Wind) -> Text {
-  :fly(place) =
+  :fly(place, _) =
     expansion_of(parts, "follow windy", wind).route.entries[0] else panic("that's a point")
   place.name
 }
@@ -179,7 +182,7 @@ fn flight_of(expansion: Expansion, defaults: Mode) -> Flight {
       :set(:lights(lights)) => mode.is_lit = lights is :on
       :act(:drop) => moves.push(Move { deed: :drop, mode })
       :act(:land) => moves.push(Move { deed: :land, mode })
-      :fly(place) => {
+      :fly(place, _) => {
         Position { east, north, altitude } = place.position
         spot = Spot { name: place.name, at: Point { east, north, altitude } }
         moves.push(Move { deed: :fly(spot), mode })

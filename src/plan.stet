@@ -2,7 +2,7 @@
 import ./aircraft { Aircraft, Load, Trip }
 import ./airspace { Triangle }
 import ./charge { charge_after, charge_after_entry, is_safe_route, safe_lists_begin_safely }
-import ./route { Airspeed, Entry, Place, Position, Route, State, state_after }
+import ./route { Airspeed, Entry, FallbackChoice, Place, Position, Route, State, state_after }
 import ./wind { Wind, outruns }
 import ./zone { Zone }
 
@@ -20,10 +20,12 @@ pub data Plan { launch: Place, launch_reserve: Int, rows: List<Row> }
 pub type Reason =
   | unknown_speed(Airspeed)
   | wind_too_strong(Airspeed)
-  | out_of_range  // The leg, or the way from it to every site, would outlast any battery.
+  | out_of_range  // The leg, or the way from it to every allowed site, would outlast any battery.
   | enters_zone(Text)
   | no_fallback(best: Fallback)
   | cut_off(site: Text, zone: Text)
+  | named_out_of_reach(Fallback)
+  | named_cut_off(site: Text, zone: Text)
   | low_reserve(Int)
 
 pub type Refusal =
@@ -55,10 +57,11 @@ pub fn Conditions.first_obstacle(self, from: Position, to: Position, site: Posit
   @zones.first_where(zone => not triangle.is_clear_of(zone))?.name
 }
 
-// Whether this is one of the sites, is clear for the leg from `from`, and takes `trip` from its
-// end.
+// Whether this is one of the sites that the choice allows, is clear for the leg from `from`, and
+// takes `trip` from its end.
 pub spec fn Conditions.is_diversion(
   self,
+  choice: FallbackChoice,
   site: Place,
   trip: Trip,
   from: Position,
@@ -66,25 +69,27 @@ pub spec fn Conditions.is_diversion(
   load: Load,
 ) -> Bool {
   @sites.has(site)
+    and choice.allows(site)
     and @is_clear(from, at_end.position, site.position)
     and @aircraft.is_true_trip(trip, at_end, load, site.position, @wind.drift)
 }
 
-// The aircraft can fly at its speed, and the fallback is a clear site. After the whole leg,
-// with the same speed and load, it can still fly there and land with the required reserve.
+// The aircraft can fly at its speed, and the fallback is an allowed, clear site. After the whole
+// leg, with the same speed and load, it can still fly there and land with the required reserve.
 pub spec fn Conditions.is_safe_leg(
   self,
   leg: Leg,
   state: State,
   load: Load,
   to: Place,
+  choice: FallbackChoice,
   before: Int,
 ) -> Bool {
   fallback = leg.fallback
   at_end = State { position: to.position, settings: state.settings }
   @is_safe_speed(state.settings.speed)
     and @aircraft.is_true_trip(leg.trip, state, load, to.position, @wind.drift)
-    and @is_diversion(fallback.site, fallback.trip, state.position, at_end, load)
+    and @is_diversion(choice, fallback.site, fallback.trip, state.position, at_end, load)
     and fallback.reserve == before - leg.trip.energy - fallback.trip.energy - @aircraft.landing
     and fallback.reserve >= @aircraft.reserve
 }
@@ -93,8 +98,8 @@ pub spec fn Conditions.is_safe_leg(
 pub spec fn Conditions.is_safe_row(self, row: Row, state: State, load: Load, before: Int) -> Bool {
   opaque
   match row.entry {
-    :fly(to) => row.leg is some(leg)
-      and @is_safe_leg(leg, state, load, to, before)
+    :fly(to, choice) => row.leg is some(leg)
+      and @is_safe_leg(leg, state, load, to, choice, before)
       and row.reserve == before - leg.trip.energy
     :act(action) => row.leg is none
       and @is_safe_speed(state.settings.speed)
@@ -137,17 +142,25 @@ pub spec fn is_as_good(row: Row, other: Row) -> Bool {
     }
 }
 
-// Returns the site that costs least to reach, and of equals the first.
-fn Conditions.cheapest_site(self, state: State, load: Load) -> (Place, Trip)? {
+// Returns the allowed site that costs least to reach, and of equals the first.
+fn Conditions.cheapest_site(
+  self,
+  choice: FallbackChoice,
+  state: State,
+  load: Load,
+) -> (Place, Trip)? {
   require @aircraft.power.has(state.settings.speed)
   claim if result is some((site, trip)) {
-    @sites.has(site) and @aircraft.is_true_trip(trip, state, load, site.position, @wind.drift)
+    @sites.has(site)
+      and choice.allows(site)
+      and @aircraft.is_true_trip(trip, state, load, site.position, @wind.drift)
   }
 
   claim if outruns(state.settings.speed, @wind.drift) {
     every site in @sites {
       every trip: Trip {
-        if @aircraft.is_true_trip(trip, state, load, site.position, @wind.drift) {
+        if choice.allows(site)
+            and @aircraft.is_true_trip(trip, state, load, site.position, @wind.drift) {
           result is some((_, cheapest)) and cheapest.energy <= trip.energy
         }
       }
@@ -156,6 +169,7 @@ fn Conditions.cheapest_site(self, state: State, load: Load) -> (Place, Trip)? {
 
   var best: (Place, Trip)? = none
   for site in @sites {
+    if not choice.allows(site) { continue }
     trip = @aircraft.trip(state, load, site.position, @wind.drift) else continue
     if best is some((_, cheapest)) and cheapest.energy <= trip.energy { continue }
     best = (site, trip)
@@ -167,24 +181,26 @@ fn Conditions.cheapest_site(self, state: State, load: Load) -> (Place, Trip)? {
 // The same, of the sites that are clear for a leg that begins at `from`.
 pub fn Conditions.best_clear_site(
   self,
+  choice: FallbackChoice,
   from: Position,
   at_end: State,
   load: Load,
 ) -> (Place, Trip)? {
   require @aircraft.power.has(at_end.settings.speed)
-  claim if result is some((site, trip)) { @is_diversion(site, trip, from, at_end, load) }
+  claim if result is some((site, trip)) { @is_diversion(choice, site, trip, from, at_end, load) }
 
   claim if outruns(at_end.settings.speed, @wind.drift) {
     every site: Place, trip: Trip {
-      if @is_diversion(site, trip, from, at_end, load) {
+      if @is_diversion(choice, site, trip, from, at_end, load) {
         result is some((_, best)) and best.energy <= trip.energy
       }
     }
   }
 
   // The cheapest is usually clear, which saves ranking the others.
-  cheapest = try @cheapest_site(at_end, load)
+  cheapest = try @cheapest_site(choice, at_end, load)
   if @first_obstacle(from, at_end.position, cheapest.0.position) is none { return cheapest }
+  if choice is :named(_) { return none }
 
   in_range =
     @sites.filter_map(site => (site, try @aircraft.trip(at_end, load, site.position, @wind.drift)))
@@ -192,7 +208,7 @@ pub fn Conditions.best_clear_site(
   ranked = in_range.sorted_by(((_, trip)) => trip.energy)
   prove if outruns(at_end.settings.speed, @wind.drift) {
     every site: Place, trip: Trip {
-      if @is_diversion(site, trip, from, at_end, load) {
+      if @is_diversion(choice, site, trip, from, at_end, load) {
         unranked.has((site, trip)) and ranked.has((site, trip))
       }
     }
@@ -201,11 +217,18 @@ pub fn Conditions.best_clear_site(
   ranked.first_where(((site, _)) => @first_obstacle(from, at_end.position, site.position) is none)
 }
 
-fn Conditions.plan_leg(self, state: State, load: Load, to: Place, before: Int) -> Leg {
+fn Conditions.plan_leg(
+  self,
+  state: State,
+  load: Load,
+  to: Place,
+  choice: FallbackChoice,
+  before: Int,
+) -> Leg {
   require @aircraft.power.has(state.settings.speed), @wind.is_slower_than(state.settings.speed)
-  claim if succeeds { @is_safe_leg(result, state, load, to, before) }
+  claim if succeeds { @is_safe_leg(result, state, load, to, choice, before) }
   claim every other: Leg {
-    if @is_safe_leg(other, state, load, to, before) {
+    if @is_safe_leg(other, state, load, to, choice, before) {
       succeeds and result.trip == other.trip and result.fallback.reserve >= other.fallback.reserve
     }
   }
@@ -213,7 +236,7 @@ fn Conditions.plan_leg(self, state: State, load: Load, to: Place, before: Int) -
   trip = @aircraft.trip(state, load, to.position, @wind.drift) else fail Reason.out_of_range
   spare = before - trip.energy - @aircraft.landing
   at_end = State { ..state, position: to.position }
-  if @best_clear_site(state.position, at_end, load) is some((site, diversion))
+  if @best_clear_site(choice, state.position, at_end, load) is some((site, diversion))
       and spare - diversion.energy >= @aircraft.reserve {
     return Leg {
       trip,
@@ -221,13 +244,14 @@ fn Conditions.plan_leg(self, state: State, load: Load, to: Place, before: Int) -
     }
   }
 
-  fail @why_no_fallback(state.position, at_end, load, spare)
+  fail @why_no_fallback(choice, state.position, at_end, load, spare)
 }
 
 // `spare` is what would be left after landing at the end of the leg. A leg that enters a zone has
 // no clear site, since a diversion may begin inside the zone.
 fn Conditions.why_no_fallback(
   self,
+  choice: FallbackChoice,
   from: Position,
   at_end: State,
   load: Load,
@@ -237,13 +261,18 @@ fn Conditions.why_no_fallback(
 
   to = at_end.position
   if @first_obstacle(from, to, to) is some(zone) { return :enters_zone(zone) }
-  (site, trip) = @cheapest_site(at_end, load) else return :out_of_range
+  (site, trip) = @cheapest_site(choice, at_end, load) else return :out_of_range
   reserve = spare - trip.energy
   if reserve >= @aircraft.reserve and @first_obstacle(from, to, site.position) is some(zone) {
-    return :cut_off(site.name, zone)
+    return if choice is :automatic {
+      :cut_off(site.name, zone)
+    } else {
+      :named_cut_off(site.name, zone)
+    }
   }
 
-  :no_fallback(Fallback { site, trip, reserve })
+  best = Fallback { site, trip, reserve }
+  if choice is :automatic { :no_fallback(best) } else { :named_out_of_reach(best) }
 }
 
 fn Conditions.plan_row(self, entry: Entry, state: State, load: Load, before: Int) -> Row {
@@ -273,8 +302,8 @@ fn Conditions.plan_row(self, entry: Entry, state: State, load: Load, before: Int
   }
 
   row = match entry {
-    :fly(to) => {
-      leg = @plan_leg(state, load, to, before)
+    :fly(to, choice) => {
+      leg = @plan_leg(state, load, to, choice, before)
       Row { entry, reserve: before - leg.trip.energy, leg }
     }
     :act(:land) => Row { entry, reserve: before - @aircraft.landing, leg: none }

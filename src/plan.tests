@@ -7,10 +7,16 @@ fn conditions(sites: [Place] = [], wind: Wind = Wind(0, 0)) -> Conditions {
   Conditions { aircraft: sample_aircraft(), wind, sites: [base] + sites, zones: [] }
 }
 
-fn north(km: Int) -> Entry { :fly(place("point", 0, km * 1000)) }
+fn north(km: Int, choice: FallbackChoice = :automatic) -> Entry {
+  :fly(place("point", 0, km * 1000), choice)
+}
 
 fn delivery(km: Int, parcels: Int = 1) -> Route {
-  Route { launch: base, parcels, entries: [north(km), :act(:drop), :fly(base), :act(:land)] }
+  Route {
+    launch: base,
+    parcels,
+    entries: [north(km), :act(:drop), :fly(base, :automatic), :act(:land)],
+  }
 }
 
 fn reserves(plan: Plan) -> List<Int> { plan.rows.map(row => row.reserve / watt_hour) }
@@ -153,4 +159,46 @@ test "a site that's cut off is named only if it has the reserve" {
     reserve: 1_368_000_000,
     ..,
   }))
+}
+
+const strip = place("strip", 0, 21_000)
+
+// The way out has a named fallback, and the way back is automatic.
+fn delivery_falling_back_to(site: Place) -> Route {
+  var route = delivery(20)
+  route.entries[0] = north(20, :named(site))
+  route
+}
+
+test "a named site is the fallback, though another is cheaper or is at the same position" {
+  twin = Place { ..strip, name: "twin" }
+  day = conditions([strip, twin])
+  expect fallbacks(day.plan(delivery(20))) == ["strip 380", "base 305"]
+  expect fallbacks(day.plan(delivery_falling_back_to(base))) == ["base 285", "base 305"]
+  expect fallbacks(day.plan(delivery_falling_back_to(twin))) == ["twin 380", "base 305"]
+}
+
+test "a named site needs the required reserve, though another site has it" {
+  var day = conditions([strip])
+  day.aircraft.reserve = 285 * watt_hour
+  expect day.plan(delivery_falling_back_to(base)) succeeds
+  day.aircraft.reserve += 1
+  expect day.plan(delivery(20)) succeeds
+  expect day.plan(delivery_falling_back_to(base)) fails Refusal.at_entry(
+    2,
+    _,
+    :named_out_of_reach(Fallback { reserve: 1_026_000_000, .. }),
+  )
+}
+
+test "a named site has to be clear, which is reported after the leg's own zone and the reserve" {
+  var day = conditions([strip])
+  route = delivery_falling_back_to(strip)
+  day.zones = [block("wall", (-100, 20_100), (100, 20_200))]
+  expect day.plan(delivery(20)) succeeds
+  expect day.plan(route) fails Refusal.at_entry(2, _, :named_cut_off("strip", "wall"))
+  day.aircraft.reserve = 380 * watt_hour + 1
+  expect day.plan(route) fails Refusal.at_entry(2, _, :named_out_of_reach(_))
+  day.zones.push(block("hill", (-10, 500), (10, 600)))
+  expect day.plan(route) fails Refusal.at_entry(2, _, :enters_zone("hill"))
 }

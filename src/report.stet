@@ -48,7 +48,7 @@ fn wind_text(wind: Wind) -> Text { "wind from {wind.from.zero_pad(3)} at {wind.s
 
 fn entry_text(entry: Entry) -> Text {
   match entry {
-    :fly(place) => "fly {place.name}"
+    :fly(place, _) => "fly {place.name}"
     :set(:speed(speed)) => "speed {speed}"
     :set(:lights(lights)) => "lights {lights.name}"
     :act(action) => action.name
@@ -95,7 +95,7 @@ spec fn shows_row(cells: [Text], number: Int, row: Row, position: Position) -> B
     :set(:lights(:off)) => cells[1] == "lights off"
     :act(:drop) => cells[1] == "drop" and shows_point(cells, position, row.reserve)
     :act(:land) => cells[1] == "land" and shows_point(cells, position, row.reserve)
-    :fly(to) => cells[1] == "fly {to.name}"
+    :fly(to, _) => cells[1] == "fly {to.name}"
       and shows_point(cells, position, row.reserve)
       and (row.leg is none or row.leg is some(leg) and shows_fallback(cells, leg.fallback))
   }
@@ -103,7 +103,11 @@ spec fn shows_row(cells: [Text], number: Int, row: Row, position: Position) -> B
 
 spec fn position_after(launch: Position, rows: [Row]) -> Position {
   last = rows.last() else return launch
-  if last.entry is :fly(to) { to.position } else { position_after(launch, rows[..rows.size - 1]) }
+  if last.entry is :fly(to, _) {
+    to.position
+  } else {
+    position_after(launch, rows[..rows.size - 1])
+  }
 }
 
 fn point_cells(position: Position, time: Int, reserve: Int) -> List<Text> {
@@ -149,7 +153,7 @@ fn list_cells(plan: Plan) -> List<List<Text>> {
   for at, row in plan.rows {
     invariant position == position_after(plan.launch.position, plan.rows[..at])
 
-    if row.entry is :fly(place) { position = place.position }
+    if row.entry is :fly(place, _) { position = place.position }
     if row.leg is some(leg) { time += leg.trip.time }
     lines.push(row_cells(at + 2, row, position, time))
   }
@@ -182,6 +186,9 @@ fn reason_text(reason: Reason, day: Conditions) -> Text {
     :enters_zone(zone) => "the leg enters zone {zone}"
     :no_fallback(best) => "no fallback is in reach; the best, {best.site.name}, is {shortfall_text(best.reserve, day.aircraft)}"
     :cut_off(site, zone) => "no fallback is clear and in reach; {site} is cut off by zone {zone}"
+    :named_out_of_reach(named) =>
+      "the named fallback, {named.site.name}, is {shortfall_text(named.reserve, day.aircraft)}"
+    :named_cut_off(site, zone) => "the named fallback, {site}, is cut off by zone {zone}"
     :low_reserve(reserve) => "this ends {shortfall_text(reserve, day.aircraft)}"
   }
 }

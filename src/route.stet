@@ -34,14 +34,24 @@ pub fn Settings.changes_to(self, wanted: Settings) -> List<Change> {
 // Something that the aircraft does where it is.
 pub type Action = drop | land
 
+// How a leg gets its fallback: the best clear site, or the one that the mission names.
+pub type FallbackChoice = automatic | named(Place)
+
+pub fn FallbackChoice.allows(self, site: Place) -> Bool {
+  match self {
+    :automatic => true
+    :named(named) => named == site
+  }
+}
+
 // Only `fly` moves the aircraft. It flies a straight leg with the settings that are in force.
-pub type Entry = fly(Place) | set(Change) | act(Action)
+pub type Entry = fly(Place, FallbackChoice) | set(Change) | act(Action)
 
 pub data State { position: Position, settings: Settings }
 
 pub fn State.after(self, entry: Entry) -> State {
   match entry {
-    :fly(place) => State { ..self, position: place.position }
+    :fly(place, _) => State { ..self, position: place.position }
     :set(change) => State { ..self, settings: @settings.after(change) }
     :act(_) => self
   }
@@ -52,7 +62,7 @@ pub spec fn state_after(start: State, entries: [Entry]) -> State {
   last = entries.last() else return start
   var state = state_after(start, entries[..entries.size - 1])
   match last {
-    :fly(place) => state.position = place.position
+    :fly(place, _) => state.position = place.position
     :set(:speed(speed)) => state.settings.speed = speed
     :set(:lights(lights)) => state.settings.lights = lights
     :act(_) => {}
@@ -70,10 +80,10 @@ pub spec fn moves(start: State, entries: [Entry]) -> [Move] {
   earlier = entries[..entries.size - 1]
   state = state_after(start, earlier)
   match last {
-    :fly(place) if place.position != state.position =>
+    :fly(place, _) if place.position != state.position =>
       moves(start, earlier) + [Move.leg(state.position, place.position, state.settings)]
     :act(action) => moves(start, earlier) + [Move.action(action, state)]
-    :fly(_) | :set(_) => moves(start, earlier)
+    :fly(_, _) | :set(_) => moves(start, earlier)
   }
 }
 

@@ -80,15 +80,15 @@ fn is_needed_for_fallback(
 ) -> Bool {
   claim if day.zones.is_empty() { not result }
   claim if not result and day.is_safe_speed(state.settings.speed) {
-    keeps_fallback(day, from, state, load, to)
+    keeps_fallback(day, from, state, load, to, :automatic)
   }
 
   // This saves searching the sites.
   if day.zones.is_empty() { return false }
   speed = state.settings.speed
   if not day.aircraft.power.has(speed) or not day.wind.is_slower_than(speed) { return false }
-  (site, _) =
-    day.best_clear_site(state.position, State { ..state, position: to }, load) else return false
+  (site, _) = day.best_clear_site(:automatic, state.position, State { ..state, position: to }, load)
+    else return false
   day.first_obstacle(from, to, site.position) is not none
 }
 
@@ -119,7 +119,7 @@ pub fn shorten(day: Conditions, route: Route) -> List<Entry> {
     invariant is_no_worse(charge_after(day, route, short), charge_after(day, route, entries[..at]))
     invariant if leg_start is some(from) {
       short.size > 0
-        and short[short.size - 1] is :fly(_)
+        and short[short.size - 1] is :fly(_, _)
         and from != state.position
         and state_after(start, short[..short.size - 1])
           == State { position: from, settings: written }
@@ -128,13 +128,13 @@ pub fn shorten(day: Conditions, route: Route) -> List<Entry> {
     load: Load = if drops < route.parcels { :loaded } else { :empty }
     match entry {
       :set(_) => {}
-      :fly(place) if place.position == state.position => {}
-      :fly(place)
+      :fly(place, _) if place.position == state.position => {}
+      :fly(place, choice)
           if leg_start is some(from)
             and written == state.settings
             and is_on_the_way(state.position, from, place.position)
             and not is_needed_for_fallback(day, from, state, load, place.position) => {
-        proof stretched_leg_is_no_worse(day, route, short, entries[..at], place)
+        proof stretched_leg_is_no_worse(day, route, short, entries[..at], place, choice)
         spec earlier = moves(start, short[..short.size - 1])
 
         // The last leg ended here.
@@ -148,7 +148,7 @@ pub fn shorten(day: Conditions, route: Route) -> List<Entry> {
         prove moves(start, entries[..at + 1])
           == moves(start, entries[..at]) + [Move.leg(state.position, place.position, written)]
       }
-      :fly(_) | :act(_) => {
+      :fly(_, _) | :act(_) => {
         for change in written.changes_to(state.settings) { short.push(:set(change)) }
 
         // The changes move nothing, and bring the short list's settings up to date.
@@ -157,7 +157,7 @@ pub fn shorten(day: Conditions, route: Route) -> List<Entry> {
         proof same_entry_is_no_worse(day, route, short, entries[..at], entry)
         short.push(entry)
         written = state.settings
-        leg_start = if entry is :fly(_) { state.position } else { none }
+        leg_start = if entry is :fly(_, _) { state.position } else { none }
       }
     }
 

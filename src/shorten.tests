@@ -15,7 +15,7 @@ fn shortened(entries: [Entry], day: Conditions = open_country(), parcels: Int = 
 }
 
 fn fly(east: Int, north: Int, altitude: Int = 0) -> Entry {
-  :fly(Place { name: "point", position: Position { east, north, altitude } })
+  :fly(Place { name: "point", position: Position { east, north, altitude } }, :automatic)
 }
 
 fn is_kept(entries: [Entry]) -> Bool { shortened(entries) == entries }
@@ -95,7 +95,7 @@ fn ticks(entries: [Entry]) -> List<Tick> {
       :set(:speed(speed)) => now.speed = speed
       :set(:lights(lights)) => now.lights = lights
       :act(action) => seen.push(Tick { ..now, action })
-      :fly(place) => {
+      :fly(place, _) => {
         east = place.position.east - now.east
         north = place.position.north - now.north
         up = place.position.altitude - now.altitude

@@ -38,7 +38,7 @@ spec fn keeps_out_of(zone: Zone, from: Position, to: Position, site: Position) -
 pub spec fn never_enters_a_zone(day: Conditions, plan: Plan, route: Route) -> Bool {
   plan.rows.size == route.entries.size and every zone in day.zones {
     not zone.holds(exactly(route.launch.position)) and every at, entry in route.entries {
-      if entry is :fly(to) {
+      if entry is :fly(to, _) {
         from = state_after(start_of(route, day.aircraft), route.entries[..at]).position
         plan.rows[at].leg is some(leg)
           and keeps_out_of(zone, from, to.position, leg.fallback.site.position)
