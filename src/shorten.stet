@@ -4,7 +4,7 @@ import ./charge {
   charge_after, is_no_worse, keeps_fallback, same_entry_is_no_worse, stretched_leg_is_no_worse,
 }
 import ./plan { Conditions, start_of }
-import ./route { Entry, Move, Position, Route, Settings, State, moves, state_after }
+import ./route { Entry, FallbackChoice, Move, Position, Route, Settings, State, moves, state_after }
 
 // Whether `point` is exactly `part / whole` of the way along the leg, and at neither end.
 spec fn is_fraction_along(
@@ -69,25 +69,30 @@ spec fn count_differences(a: Settings, b: Settings) -> Int {
   (if a.speed == b.speed { 0 } else { 1 }) + (if a.lights == b.lights { 0 } else { 1 })
 }
 
-// The aircraft is at a point on the straight way from `from` to `to`. Returns whether the rest of
-// the way would lose its fallback without that point.
+// The aircraft is at a point on the straight way from `from` to `to`. Both stretches have the same
+// choice. Returns whether the rest of the way would lose its fallback without that point.
 fn is_needed_for_fallback(
   day: Conditions,
   from: Position,
   state: State,
   load: Load,
   to: Position,
+  choice: FallbackChoice,
 ) -> Bool {
   claim if day.zones.is_empty() { not result }
   claim if not result and day.is_safe_speed(state.settings.speed) {
-    keeps_fallback(day, from, state, load, to, :automatic)
+    keeps_fallback(day, from, state, load, to, choice)
   }
 
   // This saves searching the sites.
   if day.zones.is_empty() { return false }
+
+  // A site that's clear for both stretches is clear for the whole way.
+  if choice is :named(_) { return false }
+
   speed = state.settings.speed
   if not day.aircraft.power.has(speed) or not day.wind.is_slower_than(speed) { return false }
-  (site, _) = day.best_clear_site(:automatic, state.position, State { ..state, position: to }, load)
+  (site, _) = day.best_clear_site(choice, state.position, State { ..state, position: to }, load)
     else return false
   day.first_obstacle(from, to, site.position) is not none
 }
@@ -132,8 +137,10 @@ pub fn shorten(day: Conditions, route: Route) -> List<Entry> {
       :fly(place, choice)
           if leg_start is some(from)
             and written == state.settings
+            and short[short.size - 1] is :fly(_, last_choice)
+            and last_choice == choice
             and is_on_the_way(state.position, from, place.position)
-            and not is_needed_for_fallback(day, from, state, load, place.position) => {
+            and not is_needed_for_fallback(day, from, state, load, place.position, choice) => {
         proof stretched_leg_is_no_worse(day, route, short, entries[..at], place, choice)
         spec earlier = moves(start, short[..short.size - 1])
 

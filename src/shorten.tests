@@ -14,8 +14,8 @@ fn shortened(entries: [Entry], day: Conditions = open_country(), parcels: Int = 
   shorten(day, Route { launch: base, parcels, entries })
 }
 
-fn fly(east: Int, north: Int, altitude: Int = 0) -> Entry {
-  :fly(Place { name: "point", position: Position { east, north, altitude } }, :automatic)
+fn fly(east: Int, north: Int, altitude: Int = 0, choice: FallbackChoice = :automatic) -> Entry {
+  :fly(Place { name: "point", position: Position { east, north, altitude } }, choice)
 }
 
 fn is_kept(entries: [Entry]) -> Bool { shortened(entries) == entries }
@@ -83,9 +83,41 @@ test "a point is judged with the load that's on board" {
   expect shortened(entries, day, parcels: 1) == [:act(:drop), fly(0, 4000)]
 }
 
+const choices: List<FallbackChoice> = [:automatic, :named(base), :named(place("twin", 0, 0))]
+
+test "a point on a straight leg stays just when the choice of fallback changes there" {
+  (first, second) = (choices[each(0..3)], choices[each(0..3)])
+  entries = [fly(1, 0, choice: first), fly(2, 0, choice: second)]
+  expect shortened(entries) == if first == second { entries[1..] } else { entries[..] }
+}
+
+test "the choice on a flight to where the aircraft already is has no effect" {
+  (choice, unused) = (choices[each(0..3)], choices[each(0..3)])
+  expect shortened([
+    fly(1, 0, choice: choice),
+    fly(1, 0, choice: unused),
+    fly(2, 0, choice: choice),
+  ]) == [fly(2, 0, choice: choice)]
+}
+
+test "zones never keep a point between two stretches with the same named site" {
+  day = walled_strip()
+  choice = FallbackChoice.named(day.sites[each(0, 1)])
+  expect shortened([fly(0, 1000, choice: choice), fly(0, 4000, choice: choice)], day)
+    == [fly(0, 4000, choice: choice)]
+}
+
 // The model flies a list in the smallest steps that land on whole metres. Two lists have the same
-// path and settings just when they have the same steps.
-data Tick { east: Int, north: Int, altitude: Int, speed: Int, lights: Lights, action: Action? }
+// path, settings and choices of fallback just when they have the same steps.
+data Tick {
+  east: Int,
+  north: Int,
+  altitude: Int,
+  speed: Int,
+  lights: Lights,
+  action: Action?,
+  choice: FallbackChoice? = none,
+}
 
 fn ticks(entries: [Entry]) -> List<Tick> {
   var now = Tick { east: 0, north: 0, altitude: 0, speed: 28, lights: :off, action: none }
@@ -95,7 +127,7 @@ fn ticks(entries: [Entry]) -> List<Tick> {
       :set(:speed(speed)) => now.speed = speed
       :set(:lights(lights)) => now.lights = lights
       :act(action) => seen.push(Tick { ..now, action })
-      :fly(place, _) => {
+      :fly(place, choice) => {
         east = place.position.east - now.east
         north = place.position.north - now.north
         up = place.position.altitude - now.altitude
@@ -104,7 +136,7 @@ fn ticks(entries: [Entry]) -> List<Tick> {
           now.east += east / steps
           now.north += north / steps
           now.altitude += up / steps
-          seen.push(now)
+          seen.push(Tick { ..now, choice })
         }
       }
     }
@@ -115,10 +147,20 @@ fn ticks(entries: [Entry]) -> List<Tick> {
 
 // Moves are short and relative, so that they often line up.
 type Shift = Int where -1 <= it <= 2
-type Step = level(Shift, Shift) | slope(Shift, Shift) | again | fast | slow | light(Lights) | drop
+type ChoiceNumber = Int where 0 <= it < 3
+
+type Step =
+  | level(Shift, Shift)
+  | slope(Shift, Shift)
+  | again
+  | fast
+  | slow
+  | light(Lights)
+  | drop
+  | choose(ChoiceNumber)
 
 fn entries_of(steps: [Step]) -> List<Entry> {
-  var at = (0, 0, 0), shift = (1, 0, 0), entries = List<Entry>()
+  var at = (0, 0, 0), shift = (1, 0, 0), entries = List<Entry>(), choice = FallbackChoice.automatic
   for step in steps {
     match step {
       :level(east, north) => shift = (east, north, 0)
@@ -128,11 +170,12 @@ fn entries_of(steps: [Step]) -> List<Entry> {
       :slow => entries.push(:set(:speed(20)))
       :light(lights) => entries.push(:set(:lights(lights)))
       :drop => entries.push(:act(:drop))
+      :choose(number) => choice = choices[number]
     }
 
     if step is :level(_, _) | :slope(_, _) | :again {
       at = (at.0 + shift.0, at.1 + shift.1, at.2 + shift.2)
-      entries.push(fly(at.0, at.1, at.2))
+      entries.push(fly(at.0, at.1, at.2, choice))
     }
   }
 
