@@ -1,6 +1,6 @@
 // Turns a mission's steps into entries, without trying to keep the list short.
 import ./mission { Library, LocalStep, Offset, Part, Program, Step }
-import ./route { Altitude, Coordinate, Entry, Place, Position, Route, Settings }
+import ./route { Altitude, Coordinate, Entry, FallbackChoice, Place, Position, Route, Settings }
 import ./wind { Wind }
 
 // A few lines of nested corridors or laps can stand for more entries than memory holds.
@@ -14,7 +14,8 @@ pub data Expansion { route: Route, choices: List<Text> }
 
 type Expander {
   wind: Wind,
-  settings: Settings,  // Those in force after the last entry.
+  settings: Settings,                     // Those in force after the last entry.
+  fallback: FallbackChoice = :automatic,  // For the legs that are added next.
   entries: List<Entry> = [],
   choices: Set<Text> = Set(),
 }
@@ -26,13 +27,13 @@ pub fn expand(program: Program, defaults: Settings, wind: Wind) -> Expansion {
   }
 
   claim if succeeds {
-    result.route.entries.last_items(2) == [Entry.fly(written.landing, :automatic), :act(:land)]
+    result.route.entries.last_items(2) is [:fly(last, _), :act(:land)] and last == written.landing
   }
 
   mission = program.mission
   var expander = Expander { wind, settings: defaults }
   expander.add_steps(program.library, mission.steps, depth: 0)
-  expander.add(:fly(mission.landing, :automatic))
+  expander.add(:fly(mission.landing, expander.fallback))
   expander.add(:act(:land))
   route = Route { launch: mission.launch, parcels: mission.parcels, entries: expander.entries }
   Expansion { route, choices: expander.choices.keys() }
@@ -60,8 +61,9 @@ fn Expander.add_steps(edit self, library: Library, steps: [Step], depth: Int) {
   if depth > max_nesting { fail Problem.too_deep }
   for step in steps {
     match step {
-      :fly(place) => @add(:fly(place, :automatic))
+      :fly(place) => @add(:fly(place, @fallback))
       :set(change) => @add(:set(change))
+      :fallback(choice) => @fallback = choice
       :follow(corridor, is_reversed) => {
         (first, outer) = (@entries.size, @settings)
         inner = @choose("corridor {corridor}", library.corridors[corridor])
@@ -71,7 +73,8 @@ fn Expander.add_steps(edit self, library: Library, steps: [Step], depth: Int) {
       }
       :hold(pattern, place, laps) => {
         outer = @settings
-        lap = entries_at(place, pattern, @choose("pattern {pattern}", library.patterns[pattern]))
+        shape = @choose("pattern {pattern}", library.patterns[pattern])
+        lap = entries_at(place, pattern, shape, @fallback)
         first_point =
           lap.first_where(entry => entry is :fly(_, _)) else panic("a pattern has points")
         for _ in 0..laps {
@@ -83,7 +86,7 @@ fn Expander.add_steps(edit self, library: Library, steps: [Step], depth: Int) {
       :deliver(approach, place) => {
         outer = @settings
         pass = @choose("approach {approach}", library.approaches[approach])
-        for entry in entries_at(place, approach, pass) { @add(entry) }
+        for entry in entries_at(place, approach, pass, @fallback) { @add(entry) }
         @change_to(outer)
       }
     }
@@ -91,7 +94,12 @@ fn Expander.add_steps(edit self, library: Library, steps: [Step], depth: Int) {
 }
 
 // Sets a pattern or an approach down at a place. Its points get names such as ridge/racetrack/2.
-fn entries_at(place: Place, part: Str, steps: [LocalStep]) -> List<Entry> {
+fn entries_at(
+  place: Place,
+  part: Str,
+  steps: [LocalStep],
+  fallback: FallbackChoice,
+) -> List<Entry> {
   var entries = List<Entry>(), points = 0
   for step in steps {
     match step {
@@ -101,7 +109,7 @@ fn entries_at(place: Place, part: Str, steps: [LocalStep]) -> List<Entry> {
         points += 1
         name = "{place.name}/{part}/{points}"
         position = shifted(place.position, offset) else fail Problem.off_the_map(name)
-        entries.push(:fly(Place { name, position }, :automatic))
+        entries.push(:fly(Place { name, position }, fallback))
       }
     }
   }
@@ -124,7 +132,7 @@ fn shifted(position: Position, offset: Offset) -> Position? {
 }
 
 // Reverses the points from `first` on. The stretch between any two of them keeps its settings, and
-// so does the leg that joins the corridor.
+// so does the leg that joins the corridor. The choice of fallback can't change within a corridor.
 fn Expander.reverse_from(edit self, first: Size, before: Settings) {
   var legs = List<(Place, Settings)>(), settings = before
   for entry in take @entries.split_off(first) {
@@ -138,6 +146,6 @@ fn Expander.reverse_from(edit self, first: Size, before: Settings) {
   @settings = before
   for at in reverse 0..legs.size {
     @change_to(legs[(at + 1) % legs.size].1)
-    @add(:fly(legs[at].0, :automatic))
+    @add(:fly(legs[at].0, @fallback))
   }
 }

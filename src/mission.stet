@@ -1,5 +1,5 @@
 // A mission as its planner wrote it. Every name in it is defined.
-import ./route { Altitude, Change, Coordinate, Place }
+import ./route { Altitude, Change, Coordinate, FallbackChoice, Place }
 import ./wind { WindRange }
 import ./zone { Zone }
 
@@ -10,6 +10,7 @@ pub type Step =
   | follow(corridor: Text, is_reversed: Bool)
   | hold(pattern: Text, at: Place, laps: Int)
   | deliver(approach: Text, at: Place)
+  | fallback(FallbackChoice)
 
 // A step of a holding pattern or an approach. Its points are measured from the place where it's
 // used, so that one shape serves many places.

@@ -20,7 +20,14 @@ const top_forms: List<Text> = [
 
 const setting_forms: List<Text> = ["speed SPEED", "lights on|off"]
 const corridor_forms: List<Text> = ["fly PLACE", "follow CORRIDOR", "follow CORRIDOR reversed"]
-const mission_forms: List<Text> = ["hold PATTERN at PLACE laps COUNT", "deliver APPROACH at PLACE"]
+
+const mission_forms: List<Text> = [
+  "hold PATTERN at PLACE laps COUNT",
+  "deliver APPROACH at PLACE",
+  "fallback to SITE",
+  "fallback automatic",
+]
+
 const pattern_forms: List<Text> = ["offset EAST NORTH UP"]
 const approach_forms: List<Text> = ["offset EAST NORTH UP", "drop"]
 const zone_forms: List<Text> = ["corner EAST NORTH"]
@@ -315,6 +322,8 @@ fn Reader.read_mission_step(self, line: Line) -> Step {
     }
     ["deliver", name, "at", place] =>
       :deliver(defined_name(@library.approaches, line, "approach", name), @place(line, place))
+    ["fallback", "to", site] => :fallback(:named(@site(line, site)))
+    ["fallback", "automatic"] => :fallback(:automatic)
     else => @read_corridor_step(line, corridor_forms + mission_forms)
   }
 }

@@ -90,6 +90,39 @@ test "mistakes in holds and deliveries" {
     .starts_with("m:10: `deliver` can't be used here")
 }
 
+test "a mission names a fallback among the sites, even one that's called automatic" {
+  steps = "fallback to strip;fallback to automatic;fallback automatic"
+  text = "site automatic 1 2 3;mission m;launch base parcels 0;{steps};land base;end"
+  expect read_files(text.replace(";", "\n")).mission.steps == [
+    :fallback(:named(place("strip", 5, 6, 7))),
+    :fallback(:named(place("automatic", 1, 2, 3))),
+    :fallback(:automatic),
+  ]
+}
+
+test "mistakes in fallback lines" {
+  expect mistake_in_steps("fallback to ridge") == "m:3: `ridge` is a point, and not a landing site"
+  expect mistake_in(
+    "mission m; launch base parcels 0; fallback to late; land base; end; site late 0 0 0"
+  ) == "m:3: no place named `late` has been defined yet"
+  expect mistake_in_steps(
+    each("fallback", "fallback base", "fallback to", "fallback to base strip")
+  ) == "m:3: expected `fallback to SITE` or `fallback automatic`"
+}
+
+test "a fallback line belongs between a mission's launch and its landing" {
+  line = each("fallback to base", "fallback automatic")
+  for header in ["corridor c", "pattern p", "approach a", "zone z"] {
+    expect mistake_in("{header}; {line}; end").starts_with("m:2: `fallback` can't be used here")
+  }
+
+  expect mistake_in(line).starts_with("m:1: `fallback` can't be used here")
+  expect mistake_in("mission m; {line}; launch base parcels 0; land base; end")
+    == "m:2: a mission begins with `launch SITE parcels COUNT`"
+  expect mistake_in("mission m; launch base parcels 0; land base; {line}; end")
+    == "m:4: a mission ends with `land SITE`"
+}
+
 test "mistakes in choices" {
   expect mistake_in("corridor c; fly base; otherwise; fly base; end")
     == "m:2: a step can't come before the first `when`"
