@@ -17,6 +17,7 @@ type Line =
   | deliver(approach: Int, at: Spot)
   | offset(Point)
   | drop
+  | fallback(site: Spot?)
 
 type Heading = plain | otherwise | when(sector: (Int, Int)?, max_tenths: Int?)
 data Choice { heading: Heading, lines: List<Line> }
@@ -182,6 +183,15 @@ pub fn draw_straight_draft(edit rng: Rng) -> Draft {
   draft
 }
 
+// Puts `fallback` lines anywhere among the mission's own. They often repeat, or have no leg under
+// them.
+pub fn Draft.add_fallbacks(edit self, edit rng: Rng) {
+  for _ in 0..between(edit rng, 1, 4) {
+    site: Spot? = if one_in(edit rng, 4) { none } else { pick(edit rng, @sites) }
+    @lines.insert(rng.below(@lines.size + 1), :fallback(site))
+  }
+}
+
 // Writing.
 
 pub fn Point.words(self) -> Text { "{@east} {@north} {@altitude}" }
@@ -211,6 +221,8 @@ fn Line.words(self) -> Text {
     :deliver(approach, spot) => "deliver n{approach} at {spot.name}"
     :offset(shift) => "offset {shift.words()}"
     :drop => "drop"
+    :fallback(some(site)) => "fallback to {site.name}"
+    :fallback(none) => "fallback automatic"
   }
 }
 
@@ -240,7 +252,7 @@ pub fn Draft.mission_file(self) -> Text {
 // Flying. Each move carries its own settings, so a block has nothing to put back.
 
 pub type Deed = fly(Spot) | drop | land
-pub data Move { deed: Deed, mode: Mode }
+pub data Move { deed: Deed, mode: Mode, named: Spot? = none }  // Only a flight names a fallback.
 pub data Flight { moves: List<Move>, choices: List<Text> }
 pub data NoChoice { part: Text }
 
@@ -260,9 +272,11 @@ type Pilot { draft: Draft, wind: Weather, choices: List<Text> = [] }
 
 // Returns a block's moves, and the settings at its end. `origin` is what offsets are measured from.
 fn Pilot.fly(edit self, lines: [Line], outer: Mode, origin: Spot) -> (List<Move>, Mode) {
-  var moves = List<Move>(), mode = outer, offsets = 0
+  var moves = List<Move>(), mode = outer, offsets = 0, named: Spot? = none
   for line in lines {
+    first = moves.size
     match line {
+      :fallback(site) => named = site
       :speed(speed) => mode.speed = speed
       :lights(is_lit) => mode.is_lit = is_lit
       :fly(spot) => moves.push(Move { deed: :fly(spot), mode })
@@ -288,6 +302,10 @@ fn Pilot.fly(edit self, lines: [Line], outer: Mode, origin: Spot) -> (List<Move>
         }
       }
       :deliver(approach, spot) => moves.append(@fly_part(@draft.approaches[approach], mode, spot).0)
+    }
+
+    for edit move in moves[first..] {
+      if move.deed is :fly(_) { move.named = named }
     }
   }
 

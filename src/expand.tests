@@ -1,5 +1,5 @@
 import random
-import ./drafts { Deed, Flight, Mode, Move, Point, Spot, draw_draft, draw_weather }
+import ./drafts { Deed, Draft, Flight, Mode, Move, Point, Spot, draw_draft, draw_weather }
 import ./mission_file { read_program }
 import ./source { Source }
 import ./wind { Tenths }
@@ -174,6 +174,11 @@ test "each choice that was made is listed once" {
   ]
 }
 
+fn spot_of(place: Place) -> Spot {
+  Position { east, north, altitude } = place.position
+  Spot { name: place.name, at: Point { east, north, altitude } }
+}
+
 fn flight_of(expansion: Expansion, defaults: Mode) -> Flight {
   var mode = defaults, moves = List<Move>()
   for entry in expansion.route.entries {
@@ -182,11 +187,9 @@ fn flight_of(expansion: Expansion, defaults: Mode) -> Flight {
       :set(:lights(lights)) => mode.is_lit = lights is :on
       :act(:drop) => moves.push(Move { deed: :drop, mode })
       :act(:land) => moves.push(Move { deed: :land, mode })
-      :fly(place, _) => {
-        Position { east, north, altitude } = place.position
-        spot = Spot { name: place.name, at: Point { east, north, altitude } }
-        moves.push(Move { deed: :fly(spot), mode })
-      }
+      :fly(place, :automatic) => moves.push(Move { deed: :fly(spot_of(place)), mode })
+      :fly(place, :named(site)) =>
+        moves.push(Move { deed: :fly(spot_of(place)), mode, named: spot_of(site) })
     }
   }
 
@@ -195,7 +198,9 @@ fn flight_of(expansion: Expansion, defaults: Mode) -> Flight {
 
 test "any mission expands to the flight that was written" (seed: u64, defaults: Settings) {
   var rng = random.new(seed)
-  (draft, weather) = (draw_draft(edit rng), draw_weather(edit rng))
+  var draft = draw_draft(edit rng)
+  weather = draw_weather(edit rng)
+  if each(false, true) { draft.add_fallbacks(edit rng) }
   program = read_program([Source { name: "m", text: draft.network_file() + draft.mission_file() }])
   wind = Wind(weather.from, Tenths.units(weather.tenths))
   mode = Mode { speed: defaults.speed, is_lit: defaults.lights is :on }
@@ -205,4 +210,24 @@ test "any mission expands to the flight that was written" (seed: u64, defaults: 
   }
 
   expect flight_of(expand(program, defaults, wind), mode) == written
+}
+
+// Returns none if a part has no choice for the wind.
+fn entries_without_choices(draft: Draft, wind: Wind) -> List<Entry>? {
+  program = read_program([Source { name: "m", text: draft.network_file() + draft.mission_file() }])
+  expansion = expand(program, Settings { speed: 25, lights: :off }, wind) catch _ { return none }
+  expansion.route.entries.map(entry => if entry is :fly(place, _) {
+    Entry.fly(place, :automatic)
+  } else {
+    entry
+  })
+}
+
+test "fallback lines add no entry, and change no point or setting" (seed: u64) {
+  var rng = random.new(seed), draft = draw_draft(edit rng)
+  weather = draw_weather(edit rng)
+  wind = Wind(weather.from, Tenths.units(weather.tenths))
+  plain = entries_without_choices(draft, wind)
+  draft.add_fallbacks(edit rng)
+  expect entries_without_choices(draft, wind) == plain
 }

@@ -76,19 +76,22 @@ fn direction(from: Point, to: Point) -> (Int, Int, Int) {
   (east / steps, north / steps, up / steps)
 }
 
-// Leaves out the legs that go nowhere, and joins those that carry straight on, unless `stays` says
-// otherwise. That's given the joined leg's start, the point, the move after it and the drops so
-// far.
+// Leaves out the legs that go nowhere, and joins those that carry straight on with the same choice
+// of fallback, unless `stays` says otherwise. That's given the joined leg's start, the point, the
+// move after it and the drops so far.
 fn straightened(
   launch: Point,
   moves: [Move],
   stays: fn(Point, Point, Move, Int) -> Bool,
 ) -> List<Move> {
-  var kept = List<Move>(), from = launch, at = launch, course: ((Int, Int, Int), Mode)? = none
+  var kept = List<Move>()
+  var from = launch
+  var at = launch
+  var course: ((Int, Int, Int), Mode, Spot?)? = none
   for move in moves {
     if move.deed is :fly(spot) {
       if spot.at == at { continue }
-      next = (direction(at, spot.at), move.mode)
+      next = (direction(at, spot.at), move.mode, move.named)
       if course == next and not stays(from, at, move, kept.count(done => done.deed is :drop)) {
         _ = kept.pop()
       } else {
@@ -208,7 +211,14 @@ fn Drone.best_clear(self, from: Point, sites: [Spot], speed: Int) -> Spot? {
 }
 
 // Flies a leg, and returns its fallback's cells.
-fn Drone.fly_leg(edit self, to: Point, speed: Int, sites: [Spot], entry: Str) -> Text {
+fn Drone.fly_leg(
+  edit self,
+  to: Point,
+  speed: Int,
+  sites: [Spot],
+  named: Spot?,
+  entry: Str,
+) -> Text {
   @keep_airspeed(speed, entry)
   from = @at
   for zone in @zones {
@@ -218,6 +228,17 @@ fn Drone.fly_leg(edit self, to: Point, speed: Int, sites: [Spot], entry: Str) ->
   }
 
   @fly(to, speed)
+  if named is some(site) {
+    subject = "{entry}: the named fallback, {site.name}, is"
+    left = @charge_after_diverting(site, speed)
+    @craft.keep_reserve(left, subject)
+    if @obstacle(from, site) is some(zone) {
+      fail Refused { message: "{subject} cut off by zone {zone}" }
+    }
+
+    return "{site.name} {charge_text(left)}"
+  }
+
   best = @ranked(sites, speed)[0]
   @craft.keep_reserve(
     @charge_after_diverting(best, speed),
@@ -250,6 +271,7 @@ fn Case.launched(self) -> Drone {
 
 fn Case.shortened(self, moves: [Move]) -> List<Move> {
   straightened(@draft.launch.at, moves, (from, point, next, drops) => {
+    if next.named is not none { return false }
     :fly(to) = next.deed else panic("a straight leg carries on")
     drone = Drone { ..@launched(), at: to.at, parcels: @draft.parcels - drops }
     drone.keep_airspeed(next.mode.speed, "") catch _ { return false }
@@ -273,16 +295,17 @@ fn rows_of(case: Case, entries: [Entry]) -> List<Text> {
     number = rows.size + 1
     match entry {
       :setting(text) => rows.push("{number} {text}")
-      :move(Move { deed: :fly(to), mode }) => {
-        fallback = drone.fly_leg(to.at, mode.speed, draft.sites, "entry {number} (fly {to.name})")
+      :move(Move { deed: :fly(to), mode, named }) => {
+        fallback =
+          drone.fly_leg(to.at, mode.speed, draft.sites, named, "entry {number} (fly {to.name})")
         rows.push("{number} fly {to.name} {drone.cells()} {fallback}")
       }
-      :move(Move { deed: :drop, mode }) => {
+      :move(Move { deed: :drop, mode, .. }) => {
         drone.keep_airspeed(mode.speed, "entry {number} (drop)")
         drone.parcels -= 1
         rows.push("{number} drop {drone.cells()}")
       }
-      :move(Move { deed: :land, mode }) => {
+      :move(Move { deed: :land, mode, .. }) => {
         drone.keep_airspeed(mode.speed, "entry {number} (land)")
         drone.charge -= millijoules * craft.landing
         craft.keep_reserve(drone.charge, "entry {number} (land): this ends")
@@ -366,7 +389,8 @@ fn run_case(edit rng: Rng, case: Case) -> Text {
 test "the list is the mission as written, or the refusal is its first problem" (seed: u64)
     with scenarios {
   var rng = random.new(seed)
-  case = if each(false, true) { draw_case_with_zones(edit rng) } else { draw_case(edit rng) }
+  var case = if each(false, true) { draw_case_with_zones(edit rng) } else { draw_case(edit rng) }
+  if each(false, true) { case.draft.add_fallbacks(edit rng) }
   scenarios.run(main.main, autostart: false, () => { _ = run_case(edit rng, case) })
 }
 
@@ -428,3 +452,35 @@ test "with zones, a mission that's safe as written is refused only for its lengt
     expect errors.any(error => error.contains(reason))
   }
 }
+
+test "with named fallbacks too, a mission that's safe as written is refused only for its length"
+    with scenarios {
+  set_time_limit(120s)
+  var rng = random.new(1), errors = List<Text>(), joined = 0, split = 0
+  scenarios.run(main.main, autostart: false, () => {
+    for _ in 0..1000 {
+      var case = draw_case_with_zones(edit rng)
+      case.draft.add_fallbacks(edit rng)
+      error = run_case(edit rng, case)
+      errors.push(error)
+      flight = case.draft.flight(case.craft.defaults, case.wind) catch _ { continue }
+      pad = case.draft.launch.at
+      legs = straightened(pad, flight.moves, (_, _, _, _) => true)
+      if not case.is_safe(legs) { continue }
+      expect error.is_empty() or error.contains("the aircraft accepts")
+
+      shortest = straightened(pad, legs, (_, _, _, _) => false)
+      unnamed = legs.map(move => Move { ..move, named: none })
+      if count_named(shortest) < count_named(legs) { joined += 1 }
+      if straightened(pad, unnamed, (_, _, _, _) => false).size < shortest.size { split += 1 }
+    }
+  })
+
+  // The cases have to reach what's being tested.
+  expect joined >= 50 and split >= 50
+  for ending in ["Wh reserve", "is cut off by zone"] {
+    expect errors.any(error => error.contains("the named fallback") and error.contains(ending))
+  }
+}
+
+fn count_named(moves: [Move]) -> Int { moves.count(move => move.named is not none) }
