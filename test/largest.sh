@@ -37,6 +37,13 @@ holding 333332 > mission
 grep -qF 'Entries: 666669 of 1000000 (333331 removed)' out
 tail -n 1 out | grep -q '^666669  land '
 
+# A `fallback` line doesn't count towards that limit.
+awk '{ print } /lights on/ { print "fallback to field" }' mission > named
+echo 'site field 5000 0 0' > field
+"$PROGRAM" --aircraft aircraft --wind 45/10 field named > out
+grep -qF 'Entries: 666669 of 1000000 (333331 removed)' out
+[ "$(grep -c ' fly .* field ' out)" = 666666 ]
+
 # One more entry is too many, and so is one more lap.
 awk '{ print } /lights on/ { print }' mission > one_more_entry
 holding 333333 > one_more_lap
@@ -78,3 +85,8 @@ BEGIN {
 grep -qF 'Entries: 52 of 1000000' out
 grep -qF 'Zones avoided: 5000' out
 [ "$(grep -c ' fly .* base ' out)" = 50 ]
+
+# The same, with the base named.
+awk '{ print } /^launch/ { print "fallback to base" }' terrain > named
+"$PROGRAM" --aircraft aircraft --wind 45/10 named > named_out
+cmp out named_out
