@@ -189,7 +189,7 @@ fn flight_of(expansion: Expansion, defaults: Mode) -> Flight {
       :act(:land) => moves.push(Move { deed: :land, mode })
       :fly(place, :automatic) => moves.push(Move { deed: :fly(spot_of(place)), mode })
       :fly(place, :named(site)) =>
-        moves.push(Move { deed: :fly(spot_of(place)), mode, named: spot_of(site) })
+        moves.push(Move { deed: :fly(spot_of(place)), mode, named: spot_of(site.value) })
     }
   }
 

@@ -322,7 +322,7 @@ fn Reader.read_mission_step(self, line: Line) -> Step {
     }
     ["deliver", name, "at", place] =>
       :deliver(defined_name(@library.approaches, line, "approach", name), @place(line, place))
-    ["fallback", "to", site] => :fallback(:named(@site(line, site)))
+    ["fallback", "to", site] => :fallback(:named(Frozen.of(@site(line, site))))
     ["fallback", "automatic"] => :fallback(:automatic)
     else => @read_corridor_step(line, corridor_forms + mission_forms)
   }

@@ -1,4 +1,4 @@
-import ./samples { block, place }
+import ./samples { block, naming, place }
 
 const network = "site base 0 0 1500\npoint ridge -40 9000 1900\nsite strip 5 6 7\n"
 
@@ -94,8 +94,8 @@ test "a mission names a fallback among the sites, even one that's called automat
   steps = "fallback to strip;fallback to automatic;fallback automatic"
   text = "site automatic 1 2 3;mission m;launch base parcels 0;{steps};land base;end"
   expect read_files(text.replace(";", "\n")).mission.steps == [
-    :fallback(:named(place("strip", 5, 6, 7))),
-    :fallback(:named(place("automatic", 1, 2, 3))),
+    :fallback(naming(place("strip", 5, 6, 7))),
+    :fallback(naming(place("automatic", 1, 2, 3))),
     :fallback(:automatic),
   ]
 }

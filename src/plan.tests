@@ -1,5 +1,5 @@
 import ./aircraft { watt_hour }
-import ./samples { block, place, sample_aircraft }
+import ./samples { block, naming, place, sample_aircraft }
 
 const base = place("base", 0, 0)
 
@@ -166,7 +166,7 @@ const strip = place("strip", 0, 21_000)
 // The way out has a named fallback, and the way back is automatic.
 fn delivery_falling_back_to(site: Place) -> Route {
   var route = delivery(20)
-  route.entries[0] = north(20, :named(site))
+  route.entries[0] = north(20, naming(site))
   route
 }
 

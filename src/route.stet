@@ -34,13 +34,14 @@ pub fn Settings.changes_to(self, wanted: Settings) -> List<Change> {
 // Something that the aircraft does where it is.
 pub type Action = drop | land
 
-// How a leg gets its fallback: the best clear site, or the one that the mission names.
-pub type FallbackChoice = automatic | named(Place)
+// How a leg gets its fallback: the best clear site, or the one that the mission names. That's
+// shared, since a million entries may have it.
+pub type FallbackChoice = automatic | named(Frozen<Place>)
 
 pub fn FallbackChoice.allows(self, site: Place) -> Bool {
   match self {
     :automatic => true
-    :named(named) => named == site
+    :named(named) => named.value == site
   }
 }
 

@@ -1,6 +1,6 @@
 // Values that several modules' tests use.
 import ./aircraft { Aircraft, Climb, Power, watt_hour }
-import ./route { Place, Position, Settings }
+import ./route { FallbackChoice, Place, Position, Settings }
 import ./zone { Corner, Heights, Zone }
 
 // The numbers are round. In still air at 25 m/s, a kilometre costs 5 Wh loaded and 4 Wh empty.
@@ -23,6 +23,8 @@ pub fn sample_aircraft() -> Aircraft {
 pub fn place(name: Str, east: Int, north: Int, altitude: Int = 0) -> Place {
   Place { name, position: Position { east, north, altitude } }
 }
+
+pub fn naming(site: Place) -> FallbackChoice { :named(Frozen.of(site)) }
 
 // A rectangular zone, from its south-west corner to its north-east one.
 pub fn block(name: Str, from: (Int, Int), to: (Int, Int), heights: Heights = :all) -> Zone {

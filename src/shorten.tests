@@ -1,5 +1,5 @@
 import ./route { Action, Lights, Place }
-import ./samples { block, place, sample_aircraft }
+import ./samples { block, naming, place, sample_aircraft }
 import ./wind { Wind }
 
 const base = place("base", 0, 0)
@@ -83,16 +83,16 @@ test "a point is judged with the load that's on board" {
   expect shortened(entries, day, parcels: 1) == [:act(:drop), fly(0, 4000)]
 }
 
-const choices: List<FallbackChoice> = [:automatic, :named(base), :named(place("twin", 0, 0))]
+fn choices() -> List<FallbackChoice> { [:automatic, naming(base), naming(place("twin", 0, 0))] }
 
 test "a point on a straight leg stays just when the choice of fallback changes there" {
-  (first, second) = (choices[each(0..3)], choices[each(0..3)])
+  (first, second) = (choices()[each(0..3)], choices()[each(0..3)])
   entries = [fly(1, 0, choice: first), fly(2, 0, choice: second)]
   expect shortened(entries) == if first == second { entries[1..] } else { entries[..] }
 }
 
 test "the choice on a flight to where the aircraft already is has no effect" {
-  (choice, unused) = (choices[each(0..3)], choices[each(0..3)])
+  (choice, unused) = (choices()[each(0..3)], choices()[each(0..3)])
   expect shortened([
     fly(1, 0, choice: choice),
     fly(1, 0, choice: unused),
@@ -102,7 +102,7 @@ test "the choice on a flight to where the aircraft already is has no effect" {
 
 test "zones never keep a point between two stretches with the same named site" {
   day = walled_strip()
-  choice = FallbackChoice.named(day.sites[each(0, 1)])
+  choice = naming(day.sites[each(0, 1)])
   expect shortened([fly(0, 1000, choice: choice), fly(0, 4000, choice: choice)], day)
     == [fly(0, 4000, choice: choice)]
 }
@@ -170,7 +170,7 @@ fn entries_of(steps: [Step]) -> List<Entry> {
       :slow => entries.push(:set(:speed(20)))
       :light(lights) => entries.push(:set(:lights(lights)))
       :drop => entries.push(:act(:drop))
-      :choose(number) => choice = choices[number]
+      :choose(number) => choice = choices()[number]
     }
 
     if step is :level(_, _) | :slope(_, _) | :again {
