@@ -87,6 +87,7 @@ pub spec fn is_no_worse(charge: Int?, other: Int?) -> Bool {
 }
 
 // Whether the leg from `from` has as cheap a fallback as its last stretch, which begins at `state`.
+// A named site that isn't clear for the first stretch was lost already.
 pub spec fn keeps_fallback(
   day: Conditions,
   from: Position,
@@ -96,7 +97,8 @@ pub spec fn keeps_fallback(
   choice: FallbackChoice,
 ) -> Bool {
   every site: Place, trip: Trip {
-    if day.is_diversion(choice, site, trip, state.position, State { ..state, position: to }, load) {
+    if day.is_diversion(choice, site, trip, state.position, State { ..state, position: to }, load)
+        and (choice is :automatic or day.is_clear(from, state.position, site.position)) {
       has_fallback(day, State { ..state, position: from }, load, to, choice, trip.energy)
     }
   }

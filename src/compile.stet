@@ -18,6 +18,15 @@ spec fn keeps_to_flyable_speeds(day: Conditions, route: Route) -> Bool {
   }
 }
 
+// Whether every leg that names a site has that very site as its fallback. It doesn't use `allows`.
+spec fn keeps_to_named_fallbacks(plan: Plan, route: Route) -> Bool {
+  plan.rows.size == route.entries.size and every at, entry in route.entries {
+    if entry is :fly(_, :named(site)) {
+      plan.rows[at].leg is some(leg) and leg.fallback.site == site.value
+    }
+  }
+}
+
 // The list is shortened first, so that the fallbacks are for the legs that are really flown.
 pub fn compile(day: Conditions, full: Route) -> Compiled {
   spec start = start_of(full, day.aircraft)
@@ -43,6 +52,9 @@ pub fn compile(day: Conditions, full: Route) -> Compiled {
 
   // The aircraft is never told to do anything at a speed that it can't fly.
   claim if succeeds { keeps_to_flyable_speeds(day, result.route) }
+
+  // It's never sent to another site than the one that was named for the leg.
+  claim if succeeds { keeps_to_named_fallbacks(result.plan, result.route) }
 
   // A mission is refused only if its shortened list has no safe plan at all.
   spec short = Route { ..full, entries: shorten(day, full) }

@@ -39,6 +39,10 @@ pub type Action = drop | land
 pub type FallbackChoice = automatic | named(Frozen<Place>)
 
 pub fn FallbackChoice.allows(self, site: Place) -> Bool {
+  // The planner's claims call this, so they'd still hold if it left out a site.
+  claim if self is :automatic { result }
+  claim if self is :named(named) and named.value == site { result }
+
   match self {
     :automatic => true
     :named(named) => named.value == site
@@ -72,8 +76,10 @@ pub spec fn state_after(start: State, entries: [Entry]) -> State {
   state
 }
 
-// What an observer would see the aircraft do.
-pub type Move = leg(from: Position, to: Position, settings: Settings) | action(Action, state: State)
+// What an observer would see the aircraft do, and how each leg gets its fallback.
+pub type Move =
+  | leg(from: Position, to: Position, settings: Settings, choice: FallbackChoice)
+  | action(Action, state: State)
 
 // The flight that a list describes. Flying to where the aircraft already is moves nothing.
 pub spec fn moves(start: State, entries: [Entry]) -> [Move] {
@@ -81,8 +87,8 @@ pub spec fn moves(start: State, entries: [Entry]) -> [Move] {
   earlier = entries[..entries.size - 1]
   state = state_after(start, earlier)
   match last {
-    :fly(place, _) if place.position != state.position =>
-      moves(start, earlier) + [Move.leg(state.position, place.position, state.settings)]
+    :fly(place, choice) if place.position != state.position =>
+      moves(start, earlier) + [Move.leg(state.position, place.position, state.settings, choice)]
     :act(action) => moves(start, earlier) + [Move.action(action, state)]
     :fly(_, _) | :set(_) => moves(start, earlier)
   }

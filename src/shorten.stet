@@ -26,7 +26,7 @@ spec fn lies_on_leg(point: Position, from: Position, to: Position) -> Bool {
 }
 
 // Whether two flights have the same moves in the same order, except that a leg of `short` may be
-// flown in `long` as several pieces, each with that leg's settings.
+// flown in `long` as several pieces, each with that leg's settings and choice of fallback.
 pub spec fn is_same_flight(long: [Move], short: [Move]) -> Bool {
   decreases long.size
 
@@ -37,12 +37,13 @@ pub spec fn is_same_flight(long: [Move], short: [Move]) -> Bool {
     return is_same_flight(long_before, short_before)
   }
 
-  :leg(cut, piece_end, piece_settings) = long[long.size - 1] else return false
-  :leg(from, to, settings) = short[short.size - 1] else return false
+  :leg(cut, piece_end, piece_settings, piece_choice) = long[long.size - 1] else return false
+  :leg(from, to, settings, choice) = short[short.size - 1] else return false
   piece_end == to
     and piece_settings == settings
+    and piece_choice == choice
     and lies_on_leg(cut, from, to)
-    and is_same_flight(long_before, short_before + [Move.leg(from, cut, settings)])
+    and is_same_flight(long_before, short_before + [Move.leg(from, cut, settings, choice)])
 }
 
 // The distance along the axes. On one straight line, it's in proportion to the true distance.
@@ -87,8 +88,14 @@ fn is_needed_for_fallback(
   // This saves searching the sites.
   if day.zones.is_empty() { return false }
 
-  // A site that's clear for both stretches is clear for the whole way.
-  if choice is :named(_) { return false }
+  // A site that's clear for both stretches is clear for the whole way, so this should never keep a
+  // point. But it's only tested that no zone is found in the way when it isn't, and shortening must
+  // never cause a refusal.
+  if choice is :named(site) {
+    return day.first_obstacle(from, to, site.position) is not none
+      and day.first_obstacle(from, state.position, site.position) is none
+      and day.first_obstacle(state.position, to, site.position) is none
+  }
 
   speed = state.settings.speed
   if not day.aircraft.power.has(speed) or not day.wind.is_slower_than(speed) { return false }
@@ -145,15 +152,16 @@ pub fn shorten(day: Conditions, route: Route) -> List<Entry> {
         spec earlier = moves(start, short[..short.size - 1])
 
         // The last leg ended here.
-        prove moves(start, short) == earlier + [Move.leg(from, state.position, written)]
+        prove moves(start, short) == earlier + [Move.leg(from, state.position, written, choice)]
         short[short.size - 1] = entry
 
         // Now it ends at the next point, and nothing before it has changed.
-        prove moves(start, short) == earlier + [Move.leg(from, place.position, written)]
+        prove moves(start, short) == earlier + [Move.leg(from, place.position, written, choice)]
 
         // The long list gains that leg's last piece.
         prove moves(start, entries[..at + 1])
-          == moves(start, entries[..at]) + [Move.leg(state.position, place.position, written)]
+          == moves(start, entries[..at])
+            + [Move.leg(state.position, place.position, written, choice)]
       }
       :fly(_, _) | :act(_) => {
         for change in written.changes_to(state.settings) { short.push(:set(change)) }
