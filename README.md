@@ -21,7 +21,7 @@ The wind is where it comes from, in degrees, and its speed in m/s. The list goes
      5  fly ridge                    1500  -24000  2050  15:15    728.3  ruhango_field          678.9
      6  lights off
 
-*Reserve* is the Wh left after the entry. *Reserve there* is the least that would be left after landing at the fallback, wherever on the leg to that point the aircraft turned away. Both are rounded down. The fallback is the [clear](#zones) site that leaves the most from the end of the leg, and of equals the first defined. *Time* is minutes and seconds in the air.
+*Reserve* is the Wh left after the entry. *Reserve there* is the least that would be left after landing at the fallback, wherever on the leg to that point the aircraft turned away. Both are rounded down. Unless the mission [names one](#naming-a-fallback), the fallback is the [clear](#zones) site that leaves the most from the end of the leg, and of equals the first defined. *Time* is minutes and seconds in the air.
 
 The exit code is 0 for a list, 1 for a refused mission, 2 for a mistake in the input, and 3 if the list couldn't be written. Giving `--wind` or `--aircraft` more than once is a mistake, even with the same value.
 
@@ -41,7 +41,7 @@ The files are read in order, so a shared [network](examples/network.txt) can com
 | `pattern NAME` … `end` | One lap of a hold, made of two or more `offset`s |
 | `approach NAME` … `end` | A drop pass, made of `offset`s and one `drop` after the first |
 | `zone NAME`, `zone NAME below ALTITUDE`, `zone NAME above ALTITUDE` … `end` | A hill or closed airspace, made of three or more `corner EAST NORTH` lines |
-| `mission NAME` … `end` | The one mission. It begins with `launch SITE parcels COUNT`, ends with `land SITE`, and has `fly`, `follow`, `hold` and `deliver` between |
+| `mission NAME` … `end` | The one mission. It begins with `launch SITE parcels COUNT`, ends with `land SITE`, and has `fly`, `follow`, `hold`, `deliver` and `fallback` between |
 
 | Step | Meaning |
 |-|-|
@@ -49,6 +49,7 @@ The files are read in order, so a shared [network](examples/network.txt) can com
 | `follow CORRIDOR`, `follow CORRIDOR reversed` | Fly a corridor. Each stretch of it, and the leg that joins it, has the same settings in both directions |
 | `hold PATTERN at PLACE laps COUNT` | Fly laps, each of which ends back at the pattern's first point |
 | `deliver APPROACH at PLACE` | Fly an approach, which drops one parcel |
+| `fallback to SITE`, `fallback automatic` | [Name the fallback](#naming-a-fallback) of the legs that follow, or go back to the best clear site |
 | `offset EAST NORTH UP` | Fly to a point that's measured from the `at` place |
 | `speed SPEED`, `lights on`, `lights off` | Change a setting, in any block. The change lasts to the end of that block or lap |
 
@@ -58,6 +59,25 @@ A corridor, a pattern or an approach can be split into choices by these lines. T
     when wind from 315 to 45
     when wind from 45 to 180 up to 12
     otherwise
+
+## Naming a fallback
+    mission nyanza_blood
+      launch muhanga parcels 1
+      fallback to muhanga    # come home from anywhere in the valley
+      follow valley
+      fallback automatic
+      fly ridge
+      …
+
+After `fallback to SITE`, that site is the fallback of every leg until the next `fallback` line. That includes the legs of corridors, holds and approaches, and the leg to the landing. The *Fallback* column names it, and *Reserve there* is for that site. `fallback automatic` goes back to the clear site that leaves the most, which is also how every mission begins.
+
+A named site still has to be [clear](#zones), and to leave the required reserve, on each of its legs. If it doesn't, the mission is refused, even if another site would do.
+
+Neither line takes an entry, appears in the list or counts as removed, and neither changes the path or the settings. A line with no leg under it has no effect, and flying to where the aircraft already is isn't a leg.
+
+A point in the middle of a straight leg stays, and takes an entry, where the choice changes from one named site to another, or between a named site and automatic. Between two stretches with the same named site, it's removed unless a setting or a drop keeps it.
+
+These lines belong in a mission, between its `launch` and its `land`. One anywhere else is a mistake, and so is a name that isn't a site defined earlier.
 
 ## Zones
     zone ridge below 2000
@@ -73,7 +93,7 @@ The corners go round a convex outline, in either direction. Fewer than three cor
 
 A mission is refused if it launches in a zone, or if any part of a leg enters one. A site is *clear* for a leg if the straight diversion to it from every point of the leg enters no zone. Only a clear site can be a fallback, and it still needs the required reserve.
 
-A leg over a ridge may have no clear site. Put a point on the crest, so that each side gets its own fallback. A point in the middle of a straight leg stays, and takes an entry, if the best clear site for the stretch from it to the next point isn't clear for the leg that removing it would make. Points are judged in flying order.
+A leg over a ridge may have no clear site. Put a point on the crest, so that each side gets its own fallback. Between two automatic stretches, a point in the middle of a straight leg stays, and takes an entry, if the best clear site for the stretch from it to the next point isn't clear for the leg that removing it would make. Points are judged in flying order.
 
 ## What a planner has to allow for
 An accepted mission is only as safe as these assumptions. The figures are for the example's aircraft.
@@ -87,15 +107,15 @@ An accepted mission is only as safe as these assumptions. The figures are for th
 ## What's proved, and what's tested
 These are proved, for any expanded mission, energy table, wind and zones:
 
-- Shortening keeps the path, the drops and the landing, in order and with the same settings for each. It never lengthens the list.
+- Shortening keeps the path, the drops and the landing, in order and with the same settings for each. Every part of the path keeps its named fallback, or stays automatic. It never lengthens the list.
 - Each predicted reserve is just what the table gives for the legs' times, and none is below the required reserve.
 - The speed on every leg, at every drop and at the landing has a row in the table, and is faster than the wind.
 - No flight is timed as shorter than it is, and none as longer than the rounding above makes it.
-- Every leg has a fallback among the sites. From any point of the leg, the aircraft can fly straight there and land with the required reserve. No other site that's found to be clear leaves more from the end of the leg.
+- Every leg has a fallback among the sites. From any point of the leg, the aircraft can fly straight there and land with the required reserve. If the leg has a named site, that's its fallback. Otherwise no other site that's found to be clear leaves more from the end of the leg.
 - The launch is in no zone. Nor is any point of a leg, or of the straight diversion from any point of a leg to its fallback.
 - An accepted list fits the aircraft.
-- A shortened list is refused only if it doesn't fit, its launch is found to be in a zone, or no choice of fallbacks among the sites that are found to be clear would keep those rules.
-- Shortening never causes a refusal. If the expanded mission would be accepted unshortened, given room for it, the only refusal it can get is that its list is too long.
+- A shortened list is refused only if it doesn't fit, its launch is found to be in a zone, or no choice of fallbacks among the sites that are found to be clear would keep those rules. A leg with a named site has just that choice.
+- Shortening never causes a refusal. If the expanded mission would be accepted unshortened, given room for it, the only refusal it can get is that its list is too long. Here alone, a flight to where the aircraft already is counts as a leg, and needs its fallback.
 
 These are proved of the command around that:
 
@@ -110,15 +130,16 @@ The proofs stop there. These are only tested:
 - That just the convex outlines are accepted. The proofs take a zone to be what's on the inner side of all its sides, and it takes a convex outline for that to be all that it encloses.
 - That a zone is never found in the way when it isn't. Only the other half, that none is missed, is proved. A model that works in another way has to agree exactly (src/airspace.tests).
 - The rest of the expansion: corridors, holds, approaches, their settings, and the choices by wind. The sum that places an offset is proved, but not what's given to it.
+- That each leg is given the choice of the last `fallback` line above it, and that those lines add no entry and change no point or setting. The proofs start from the legs' choices.
 - Turning the wind into east and north parts, with no more error than the airspeed that's kept back. The proofs start from those parts, and the test tries every wind that can be given.
-- That no redundant entry is left, which points stay for a fallback's sake, and that the first of equal fallbacks is chosen.
-- That a mission with no zones gets the answer that it did before there were any.
+- That no redundant entry is left, which points stay for a fallback's sake where the choice doesn't change, and that the first of equal fallbacks is chosen.
+- That a mission with no zones gets the answer that it did before there were any, and the same for `fallback` lines.
 - The *Time* column, the launch's name, the summary, the headings and the layout.
 - What a refusal says. Rounding its shortfall up is proved, but not which shortfall, site or zone is named.
 - That a well-written mission gets as far as being planned, and that no input crashes the program.
 
 Generated aircraft, winds, zones and missions, which use the whole language, are run through the command. Every word that it prints, but for the count of removed entries, is compared with an independent model's (src/review.tests). A second model flies printed lists in the unrounded wind, and diverts from points along each leg. It never finds less energy than a list promised (src/model.tests).
 
-One thing that the proofs use is checked at run time: that the wind's parts come to at most 0.01 mm/s more than its speed.
+Two things that the proofs use are checked at run time. One is that the wind's parts come to at most 0.01 mm/s more than its speed. The other is that a named site that's found clear for two stretches of a straight leg is found clear for the whole of it. If it ever weren't, the point between them would stay.
 
 [NOTES.md](NOTES.md) lists the rules that the tool keeps.
