@@ -33,6 +33,7 @@
 - A list that's too long is reported first. Otherwise a refusal names the first entry with a problem, by its number in the shortened list. Within an entry, a missing row comes first, then the wind, then a zone on the leg or at the launch, then the reserve or fallback.
 - An automatic leg with no clear fallback in reach is refused by naming the site that it would have with no zones, and the zone that cuts that off. If even that site lacks the reserve, its shortfall is given instead. Of several zones in the way, the first defined is named.
 - A leg whose named site lacks the reserve is refused with that site's shortfall. If the site has the reserve but isn't clear, the first zone that cuts it off is named.
+- An unknown step in a mission is reported with the words that are allowed there. Those include `fallback`, even if the mission doesn't use it.
 - A mistake in a zone's outline is reported at its `zone` line, with the corner at fault if there is one. A zone may have the same name as a place or a part.
 - A speed that's overridden before any leg, drop or landing is removed, even if it couldn't be flown.
 - A refusal's shortfall is rounded up to a tenth of a Wh, and a time up to a second.
