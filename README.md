@@ -105,40 +105,49 @@ An accepted mission is only as safe as these assumptions. The figures are for th
 - **The wind is exactly as given,** everywhere and at every height, with no gusts. Only the required reserve covers a wrong forecast. Flying 115 km empty into 7 m/s takes 35 Wh more than is listed for 6 m/s.
 
 ## What's proved, and what's tested
-These are proved, for any expanded mission, energy table, wind and zones:
+The tool reads the files, *expands* the mission into single points and setting changes, *shortens* that list, and *plans* each entry's reserve and fallback. The proofs are mostly about the last two steps. They hold for any input, but start from what was read and expanded, which is mostly just tested. They also make the [assumptions above](#what-a-planner-has-to-allow-for).
 
-- Shortening keeps the path, the drops and the landing, in order and with the same settings for each. Every part of the path keeps its named fallback, or stays automatic. It never lengthens the list.
-- Each predicted reserve is just what the table gives for the legs' times, and none is below the required reserve.
-- The speed on every leg, at every drop and at the landing has a row in the table, and is faster than the wind.
-- No flight is timed as shorter than it is, and none as longer than the rounding above makes it.
-- Every leg has a fallback among the sites. From any point of the leg, the aircraft can fly straight there and land with the required reserve. If the leg has a named site, that's its fallback. Otherwise no other site that's found to be clear leaves more from the end of the leg.
+These are proved of every accepted list:
+
+- It has the expanded mission's path, drops and landing, in order and with the same settings for each. Every part of the path keeps its named fallback, or stays automatic.
+- It fits the aircraft, and is no longer than it was before shortening.
+- The speed on every leg, at every drop and at the landing has a row in the energy table, and is faster than the wind.
+- Each leg and diversion is costed for the time that its distance over the ground takes in the wind, rounded up [as above](#the-aircrafts-file). A climb adds energy, but no time.
+- Each reserve is just what the energy table gives for those times and climbs, and none is below the required reserve.
+- Every leg has a site as its fallback. From any point of the leg, the aircraft can fly straight there and land with at least the *Reserve there*, which is never below the required reserve.
+- If a leg has a named site, that's its fallback. Otherwise no clear site leaves more from the end of the leg.
 - The launch is in no zone. Nor is any point of a leg, or of the straight diversion from any point of a leg to its fallback.
-- An accepted list fits the aircraft.
-- A shortened list is refused only if it doesn't fit, its launch is found to be in a zone, or no choice of fallbacks among the sites that are found to be clear would keep those rules. A leg with a named site has just that choice.
-- Shortening never causes a refusal. If the expanded mission would be accepted unshortened, given room for it, the only refusal it can get is that its list is too long. Here alone, a flight to where the aircraft already is counts as a leg, and needs its fallback.
 
-These are proved of the command around that:
+These are proved of refusals, once a mission has been expanded:
 
-- The aircraft's file and the mission files are the ones that were named, in order. The aircraft, the sites, the zones and the mission that are read from them, and the wind, reach the expansion and the planning unchanged.
+- It's refused only if its shortened list would break one of those rules, whichever fallbacks were chosen. A leg with a named site has just that choice.
+- Shortening never causes a refusal. A mission that's safe unshortened can be refused only for its length. Here alone, a flight to where the aircraft already is counts as a leg, and needs a fallback for the mission to be called safe.
+
+It's proved that the tool never misses a zone, but only tested that it never finds one in the way when it isn't. Such a false alarm could pass over the best fallback or refuse a safe mission, despite the rules above.
+
+These are proved of the command:
+
+- It reads the files that were named, in order. What it reads from them and from `--wind` reaches the expansion and the planning unchanged.
 - The expanded mission has the launch and the parcels that were read, and ends by flying to its landing site and landing.
-- The table has a row for each entry of the plan, in order. Each row after the launch has that entry's number, words, position and fallback. Every reserve is the plan's, rounded down to a tenth of a Wh.
-- That table ends the text that's written, which is written once, and only if the mission was accepted. Given a valid command line that doesn't ask for help, the exit code is 0 just when the write succeeded. It's 1 for a refused mission.
+- The printed list has a row for each planned entry, in order. Each row after the launch has that entry's number and words, and its position and fallback if it has them. Every reserve is the planned one, rounded down to a tenth of a Wh.
+- The output ends with that list. It's written at most once, and only for an accepted mission.
+- Given a valid command line that doesn't ask for help, the exit code is 0 just when the list was written. A refused mission gives 1.
 
-The proofs stop there. These are only tested:
+These are only tested:
 
-- Reading the words of the files and of `--wind`, and refusing a repeated option.
-- That just the convex outlines are accepted. The proofs take a zone to be what's on the inner side of all its sides, and it takes a convex outline for that to be all that it encloses.
-- That a zone is never found in the way when it isn't. Only the other half, that none is missed, is proved. A model that works in another way has to agree exactly (src/airspace.tests).
-- The rest of the expansion: corridors, holds, approaches, their settings, and the choices by wind. The sum that places an offset is proved, but not what's given to it.
-- That each leg is given the choice of the last `fallback` line above it, and that those lines add no entry and change no point or setting. The proofs start from the legs' choices.
-- Turning the wind into east and north parts, with no more error than the airspeed that's kept back. The proofs start from those parts, and the test tries every wind that can be given.
-- That no redundant entry is left, which points stay for a fallback's sake where the choice doesn't change, and that the first of equal fallbacks is chosen.
+- Reading the files and `--wind`: that no site, zone or step is missed, and that every number and unit is read rightly. Also that a repeated option is a mistake.
+- That a zone's outline is accepted just when it's convex. The proofs about zones cover all that an outline encloses only if it's convex.
+- The rest of the expansion: corridors, holds, approaches, their settings, and the choices by wind. Adding an offset to a place is proved, but not that they're the right offset and place.
+- That each leg follows the last `fallback` line above it, and that those lines add no entry and change no point or setting.
+- Turning the wind into the east and north parts that the proofs use, with no more error than the airspeed that's kept back. The test tries every wind that can be given.
+- That no redundant entry is left, and which points stay for a fallback's sake where the choice doesn't change.
+- That the first of equal fallbacks is chosen.
 - That a mission with no zones gets the answer that it did before there were any, and the same for `fallback` lines.
 - The *Time* column, the launch's name, the summary, the headings and the layout.
 - What a refusal says. Rounding its shortfall up is proved, but not which shortfall, site or zone is named.
-- That a well-written mission gets as far as being planned, and that no input crashes the program.
+- That a well-written mission gets as far as being planned, and an accepted one as far as being written. Also exit codes 2 and 3, and that no input crashes the program.
 
-Generated aircraft, winds, zones and missions, which use the whole language, are run through the command. Every word that it prints, but for the count of removed entries, is compared with an independent model's (src/review.tests). A second model flies printed lists in the unrounded wind, and diverts from points along each leg. It never finds less energy than a list promised (src/model.tests).
+Generated aircraft, winds, zones and missions, which use the whole language, are run through the command. Every word that it prints, but for the count of removed entries, is compared with an independent model's (src/review.tests). A second model flies printed lists in the unrounded wind, and diverts from points along each leg. It never finds less energy than a list promised (src/model.tests). A third works out in another way whether a zone is entered, and has to agree exactly (src/airspace.tests).
 
 Two things that the proofs use are checked at run time. One is that the wind's parts come to at most 0.01 mm/s more than its speed. The other is that a named site that's found clear for two stretches of a straight leg is found clear for the whole of it. If it ever weren't, the point between them would stay.
 
