@@ -662,6 +662,22 @@ test "a named site that's out of reach or cut off is refused, and never replaced
   })
 }
 
+test "loaded and empty figures that are the wrong way round are a mistake" with scenarios {
+  (right, swapped, message) = each(
+    ("540 empty 500", "500 empty 540", "9: `loaded 500` is below `empty 540`"),
+    ("430 empty 390", "390 empty 430", "8: `loaded 390` is below `empty 430`"),  // It's not flown.
+    ("0.09 empty 0.08", "0.08 empty 0.09", "7: `loaded 0.08` is below `empty 0.09`"),
+  )
+
+  ferry = "site base 0 0 1800;site clinic 0 140000 1800;mission m;launch base parcels 1;land clinic"
+  with_tool(() => {
+    write_file("a", example_aircraft.replace(right, swapped))
+    write_file("m", "{ferry};end".replace(";", "\n"))
+    expect run_command("--aircraft a --wind 000/0 m")
+      == mistaken("a:{message}; are they the wrong way round?")
+  })
+}
+
 type FileNumber = Int where 0 <= it < 3
 type Damage = byte(u8) | digits(Int) | lost_line | cut_short
 
