@@ -10,8 +10,8 @@ pub type Energy = Int where 0 <= it <= max_watt_hours * watt_hour
 pub type Watts = Int where 1 <= it <= max_watts
 
 pub type Load = loaded | empty
-pub data Power { loaded: Watts, empty: Watts }
-pub data Climb { loaded: Energy, empty: Energy }  // For each metre gained.
+pub data Power { loaded: Watts, empty: Watts } where loaded >= empty
+pub data Climb { loaded: Energy, empty: Energy } where loaded >= empty  // For each metre gained.
 
 pub data Aircraft {
   max_entries: Int,
@@ -35,6 +35,11 @@ pub spec fn table_energy(power: Power, climb: Climb, load: Load, time: Int, rise
     :loaded => power.loaded * time + if rise > 0 { climb.loaded * rise } else { 0 }
     :empty => power.empty * time + if rise > 0 { climb.empty * rise } else { 0 }
   }
+}
+
+// Carrying a parcel never makes a flight cheaper.
+claim every power: Power, climb: Climb, time: Milliseconds, rise: Int {
+  table_energy(power, climb, :loaded, time, rise) >= table_energy(power, climb, :empty, time, rise)
 }
 
 // Whether the trip has the time that it takes to get there, and the energy for that time.

@@ -41,3 +41,18 @@ test "a number may be at either end of its range" {
   expect mistake_after("450", each("1", "1000000")) == "no mistake"
   expect mistake_after("entries 20", "entries 1") == "no mistake"
 }
+
+type Figure = Int where 1 <= it <= 12
+
+test "a row is read just when its loaded figure is at least its empty one" (
+  loaded: Figure,
+  empty: Figure,
+) {
+  (figures, line) = each(("0.1 empty 0.05", 6), ("450 empty 360", 7), ("432 empty 324", 8))
+  mistake = mistake_after(figures, "{loaded} empty {empty}")
+  if loaded >= empty {
+    expect mistake == "no mistake"
+  } else {
+    expect mistake.starts_with("a:{line}: `loaded {loaded}` is below `empty {empty}`")
+  }
+}
