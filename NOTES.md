@@ -18,6 +18,7 @@
 12. A leg under `fallback to SITE` has that site as its fallback, and never another. Rules 3 and 9 apply to it too.
 13. A `fallback` line never changes where the aircraft flies, or its settings on any leg.
 14. `fallback` lines change nothing for a mission that has none.
+15. No list is made from an energy table with a `loaded` figure below its `empty` one.
 
 ## Other rules
 - The list is a table for review. The launch, each point, each setting change, each drop and the landing take one entry. A fallback takes none, and is given by name alone.

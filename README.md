@@ -28,6 +28,8 @@ The exit code is 0 for a list, 1 for a refused mission, 2 for a mistake in the i
 ## The aircraft's file
 [examples/aircraft.txt](examples/aircraft.txt) shows every line, and all are required. A leg costs its time in the wind at the table's power for its airspeed, plus the metres that it climbs. Descending gives nothing back. The `loaded` figures apply while any parcel is on board. A mission is refused if the speed on a leg, at a drop or at the landing has no row, or isn't faster than the wind.
 
+A `speed` row or `climb` line whose `loaded` figure is below its `empty` one is a mistake, even if the mission doesn't use it. Equal figures are fine.
+
 Each time is rounded up to a millisecond. Unless the wind is calm, or from due north, east, south or west, its east and north parts are rounded to the nearest 0.01 mm/s, and that much airspeed is kept back to make up for it.
 
 ## Mission files

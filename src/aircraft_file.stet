@@ -29,6 +29,22 @@ fn read_energy(line: Line, word: Str) -> Energy {
 
 fn read_watts(line: Line, word: Str) -> Watts { line.whole_number(word, "a power", 1, max_watts) }
 
+fn read_climb(line: Line, loaded: Str, empty: Str) -> Climb {
+  costs = (read_energy(line, loaded), read_energy(line, empty))
+  if costs.0 < costs.1 { fail swapped(line, loaded, empty) }
+  Climb { loaded: costs.0, empty: costs.1 }
+}
+
+fn read_power(line: Line, loaded: Str, empty: Str) -> Power {
+  watts = (read_watts(line, loaded), read_watts(line, empty))
+  if watts.0 < watts.1 { fail swapped(line, loaded, empty) }
+  Power { loaded: watts.0, empty: watts.1 }
+}
+
+fn swapped(line: Line, loaded: Str, empty: Str) -> Mistake {
+  line.mistake("`loaded {loaded}` is below `empty {empty}`; are they the wrong way round?")
+}
+
 fn set_once<T>(edit slot: T?, take value: T, line: Line) {
   if slot is not none { fail line.mistake("this was already given") }
   slot = value
@@ -47,14 +63,12 @@ pub fn read_aircraft(source: Source) -> Aircraft {
       ["reserve", amount, "Wh"] => set_once(edit reserve, read_energy(line, amount), line)
       ["launch", amount, "Wh"] => set_once(edit launch, read_energy(line, amount), line)
       ["landing", amount, "Wh"] => set_once(edit landing, read_energy(line, amount), line)
-      ["climb", "loaded", loaded, "empty", empty, "Wh/m"] => {
-        costs = Climb { loaded: read_energy(line, loaded), empty: read_energy(line, empty) }
-        set_once(edit climb, costs, line)
-      }
+      ["climb", "loaded", loaded, "empty", empty, "Wh/m"] =>
+        set_once(edit climb, read_climb(line, loaded, empty), line)
       ["speed", word, "m/s", "loaded", loaded, "empty", empty, "W"] => {
         airspeed = line.airspeed(word)
         if power.has(airspeed) { fail line.mistake("speed {airspeed} was already given") }
-        power[airspeed] = Power { loaded: read_watts(line, loaded), empty: read_watts(line, empty) }
+        power[airspeed] = read_power(line, loaded, empty)
       }
       ["default", "speed", word] => set_once(edit speed, line.airspeed(word), line)
       ["default", "lights", word] => set_once(edit lights, line.lights(word), line)

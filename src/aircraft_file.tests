@@ -37,8 +37,9 @@ test "an energy is never rounded or negative" {
 }
 
 test "a number may be at either end of its range" {
-  expect mistake_after("0.05", each("0", "100000")) == "no mistake"
-  expect mistake_after("450", each("1", "1000000")) == "no mistake"
+  (energy, watts) = (each("0", "100000"), each("1", "1000000"))
+  expect mistake_after("0.1 empty 0.05", "{energy} empty {energy}") == "no mistake"
+  expect mistake_after("450 empty 360", "{watts} empty {watts}") == "no mistake"
   expect mistake_after("entries 20", "entries 1") == "no mistake"
 }
 

@@ -27,7 +27,8 @@ data Craft {
 const millijoules = 3600  // In a thousandth of a Wh.
 
 fn draw_by_load(edit rng: Rng, low: Int, high: Int) -> ByLoad {
-  ByLoad { loaded: between(edit rng, low, high), empty: between(edit rng, low, high) }
+  (one, other) = (between(edit rng, low, high), between(edit rng, low, high))
+  ByLoad { loaded: max(one, other), empty: min(one, other) }
 }
 
 fn draw_craft(edit rng: Rng) -> Craft {
