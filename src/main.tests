@@ -678,6 +678,21 @@ test "loaded and empty figures that are the wrong way round are a mistake" with 
   })
 }
 
+test "a # in a name doesn't hide the rest of its line" with scenarios {
+  corridor = "point near 0 2000 1900;point far 3000 9000 1900;corridor route#1;fly near;fly far;end"
+  mission = "mission m;launch base parcels 0;follow route#1;follow route#1 reversed;land base;end"
+  advice = "has a `#` joined to it; remove that, or put a space before it to begin a comment"
+  with_tool(() => {
+    expect run_with_example_aircraft("site base 0 0 1800;{corridor};{mission}", "090/6.5")
+      == mistaken("m:4: `route` {advice}")
+    expect run_with_zones(hop, zone_lines("ridge#1 below 1700", (0, 0), (9, 9)), "000/0")
+      == mistaken("zones.txt:1: `ridge` {advice}")
+
+    change_aircraft("reserve 100 Wh", "reserve 100 Wh# at least")
+    expect run_steps("") == mistaken("aircraft:3: `Wh` {advice}")
+  })
+}
+
 type FileNumber = Int where 0 <= it < 3
 type Damage = byte(u8) | digits(Int) | lost_line | cut_short
 
