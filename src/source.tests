@@ -34,3 +34,35 @@ test "a file is read with every line that an editor may show, or not at all" (
 
   expect lines.map(line => line.words) == steps
 }
+
+// The words of a file's lines, or none if it has a mistake.
+fn words_in(text: Str) -> List<Text>? {
+  lines = Source { name: "f", text }.lines() catch _ { return none }
+  lines.flat_map(line => line.words)
+}
+
+table Key | text: Str {
+  letter  | "é"
+  digit   | "1"
+  hash    | "#"
+  space   | " "
+  tab     | "\t"
+}
+
+test "every word before a comment is read whole, or the line is a mistake" (keys: List<Key>) {
+  var words = List<Text>(), is_in_word = false
+  for key in keys {
+    if key is :hash and not is_in_word { break }
+    if key is :space | :tab {
+      is_in_word = false
+      continue
+    }
+
+    if not is_in_word { words.push("") }
+    words[words.size - 1].add(key.text)
+    is_in_word = true
+  }
+
+  expected: List<Text>? = if words.any(word => word.has('#')) { none } else { words }
+  expect words_in(keys.map(key => key.text).join("") + "\n") == expected
+}
