@@ -25,6 +25,11 @@ The wind is where it comes from, in degrees, and its speed in m/s. The list goes
 
 The exit code is 0 for a list, 1 for a refused mission, 2 for a mistake in the input, and 3 if the list couldn't be written. Giving `--wind` or `--aircraft` more than once is a mistake, even with the same value.
 
+## Rules for every file
+The aircraft's file and the mission files are lines of words, with spaces or tabs between them. A mistake in one is reported with its file and line, and no list is written.
+
+- A comment begins with a `#` at the start of a line, or after a space or tab. Outside a comment, a `#` that's joined to the word before it is a mistake, so `route#1` isn't a name.
+
 ## The aircraft's file
 [examples/aircraft.txt](examples/aircraft.txt) shows every line, and all are required. A leg costs its time in the wind at the table's power for its airspeed, plus the metres that it climbs. Descending gives nothing back. The `loaded` figures apply while any parcel is on board. A mission is refused if the speed on a leg, at a drop or at the landing has no row, or isn't faster than the wind.
 
@@ -33,7 +38,7 @@ A `speed` row or `climb` line whose `loaded` figure is below its `empty` one is 
 Each time is rounded up to a millisecond. Unless the wind is calm, or from due north, east, south or west, its east and north parts are rounded to the nearest 0.01 mm/s, and that much airspeed is kept back to make up for it.
 
 ## Mission files
-The files are read in order, so a shared [network](examples/network.txt) can come before the day's [mission](examples/nyanza.txt). A name is one word, and has to be defined before it's used. `#` begins a comment. Positions are whole metres on a map grid, and altitudes are above sea level.
+The files are read in order, so a shared [network](examples/network.txt) can come before the day's [mission](examples/nyanza.txt). A name is one word, and has to be defined before it's used. Positions are whole metres on a map grid, and altitudes are above sea level.
 
 | Definition | Meaning |
 |-|-|

@@ -1,4 +1,4 @@
-// What the input files have in common: lines of words, with comments that start at #.
+// What the input files have in common: lines of words, with comments.
 import ./route { Airspeed, Lights, max_airspeed }
 
 pub data Source { name: Text, text: Text }
@@ -27,9 +27,16 @@ pub fn Source.lines(self) -> List<Line> {
       }
     }
 
-    (code, _) = text.cut('#')
-    words: List<Text> = code.words().map(word => "{word}")
-    if not words.is_empty() { lines.push(Line { location, words }) }
+    (code, comment) = text.cut('#')
+    line = Line { location, words: code.words().map(word => "{word}") }
+    last_word = line.words.last() else continue
+    if comment is not none and code.ends_with(last_word) {
+      fail line.mistake(
+        "`{last_word}` has a `#` joined to it; remove that, or put a space before it to begin a comment"
+      )
+    }
+
+    lines.push(line)
   }
 
   lines
@@ -69,7 +76,7 @@ pub fn Line.lights(self, word: Str) -> Lights {
 }
 
 test "comments, blank lines, tabs, CR LF and a byte-order mark are skipped" {
-  source = Source { name: "f", text: "\u{feff}a  b# c\r\n\r\n # d\n\te\tf" }
+  source = Source { name: "f", text: "\u{feff}a  b\t#c#\r\n\r\n # d\n\te\tf" }
   expect source.lines()
     == [Line { location: "f:1", words: ["a", "b"] }, Line { location: "f:4", words: ["e", "f"] }]
 }
