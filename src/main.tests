@@ -693,6 +693,34 @@ test "a # in a name doesn't hide the rest of its line" with scenarios {
   })
 }
 
+test "a file that ends in a digit may be cut short, unless that's in a comment" with scenarios {
+  expected = """
+    Mission m, wind from 090 at 6.5 m/s
+    Entries: 4 of 30 (0 removed)
+    Required reserve: 150 Wh
+
+    #  Entry        East  North   Alt   Time  Reserve  Fallback  Reserve there
+    1  launch base     0      0  1800   0:00    888.0
+    2  fly p           0  60000  1900  36:44    574.0  clinic            497.3
+    3  fly base        0      0  1800  73:27    268.0  base              260.0
+    4  land            0      0  1800  73:27    260.0
+
+    """
+  advice = "the file ends in a digit, so it may be cut short; if it's whole, end this line"
+  trip =
+    "site base 0 0 1800;point p 0 60000 1900;mission m;launch base parcels 0;fly p;land base;end"
+  with_tool(() => {
+    expect run_with_zones(trip, "# More sites;site clinic 1000 58000 26", "090/6.5")
+      == mistaken("zones.txt:2: {advice}")
+    ending = each(" # surveyed in 2026", "\n", "\r\n", " ")
+    expect run_with_zones(trip, "site clinic 1000 58000 2600{ending}", "090/6.5")
+      == CommandResult { stdout: expected }
+
+    change_aircraft("default speed 25\ndefault lights off", "default lights off\ndefault speed 20")
+    expect run_steps("") == mistaken("aircraft:10: {advice}")
+  })
+}
+
 type FileNumber = Int where 0 <= it < 3
 type Damage = byte(u8) | digits(Int) | lost_line | cut_short
 
