@@ -50,9 +50,10 @@ table Key | text: Str {
 }
 
 test "every word before a comment is read whole, or the line is a mistake" (keys: List<Key>) {
-  var words = List<Text>(), is_in_word = false
+  var words = List<Text>(), is_in_word = false, has_comment = false
   for key in keys {
-    if key is :hash and not is_in_word { break }
+    has_comment = key is :hash and not is_in_word
+    if has_comment { break }
     if key is :space | :tab {
       is_in_word = false
       continue
@@ -63,6 +64,23 @@ test "every word before a comment is read whole, or the line is a mistake" (keys
     is_in_word = true
   }
 
+  text = keys.map(key => key.text).join("")
   expected: List<Text>? = if words.any(word => word.has('#')) { none } else { words }
-  expect words_in(keys.map(key => key.text).join("") + "\n") == expected
+  expect words_in(text + "\n") == expected
+
+  may_be_cut_short = keys.last() is some(:digit) and not has_comment
+  expect words_in(text) == if may_be_cut_short { none } else { expected }
+}
+
+const example_aircraft: [u8] = embed "../examples/aircraft.txt"
+const example_network: [u8] = embed "../examples/network.txt"
+
+test "wherever a file is cut short, no number is read with digits missing" {
+  text = each(example_aircraft, example_network).utf8_lossy().replace("\n", each("\n", "\r\n"))
+  whole = words_in(text) else panic("the examples have no mistake")
+  for size in 0..text.size {
+    for at, word in words_in(text.first_bytes(size)) else [] {
+      if word.to_int() is not none { expect word == whole[at] }
+    }
+  }
 }
