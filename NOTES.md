@@ -20,6 +20,7 @@
 14. `fallback` lines change nothing for a mission that has none.
 15. No list is made from an energy table with a `loaded` figure below its `empty` one.
 16. No list is made from a file that has a `#` joined to a word, outside a comment.
+17. No list is made from a file whose very last character is a digit, outside a comment.
 
 ## Other rules
 - The list is a table for review. The launch, each point, each setting change, each drop and the landing take one entry. A fallback takes none, and is given by name alone.

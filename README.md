@@ -29,6 +29,7 @@ The exit code is 0 for a list, 1 for a refused mission, 2 for a mistake in the i
 The aircraft's file and the mission files are lines of words, with spaces or tabs between them. A mistake in one is reported with its file and line, and no list is written.
 
 - A comment begins with a `#` at the start of a line, or after a space or tab. Outside a comment, a `#` that's joined to the word before it is a mistake, so `route#1` isn't a name.
+- A file whose very last character is a digit, outside a comment, is a mistake, since it may be cut short. If it's whole, ending the line mends it. Other files need no last line ending, such as one that stops at `end`.
 
 ## The aircraft's file
 [examples/aircraft.txt](examples/aircraft.txt) shows every line, and all are required. A leg costs its time in the wind at the table's power for its airspeed, plus the metres that it climbs. Descending gives nothing back. The `loaded` figures apply while any parcel is on board. A mission is refused if the speed on a leg, at a drop or at the landing has no row, or isn't faster than the wind.

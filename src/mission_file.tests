@@ -3,7 +3,7 @@ import ./samples { block, naming, place }
 const network = "site base 0 0 1500\npoint ridge -40 9000 1900\nsite strip 5 6 7\n"
 
 fn read_files(text: Str) -> Program {
-  read_program([Source { name: "network", text: network }, Source { name: "m", text }])
+  read_program([Source { name: "network", text: network }, Source { name: "m", text: "{text}\n" }])
 }
 
 // Lines are separated by semicolons, to keep each case short.

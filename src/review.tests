@@ -67,7 +67,7 @@ fn Craft.file(self, edit rng: Rng) -> Text {
   }
 
   rng.shuffle(edit lines)
-  lines.join("\n")
+  lines.join("\n") + "\n"
 }
 
 // The smallest step in whole metres that leads from one point to another.

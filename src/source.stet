@@ -16,8 +16,10 @@ fn is_unusual_break(char: Char) -> Bool {
 
 // Returns the lines that have any words.
 pub fn Source.lines(self) -> List<Line> {
+  texts = @text.trim_prefix("\u{feff}").lines()
+  ends_in_digit = @text.bytes.last() is some(byte) and byte.is_digit()
   var lines = List<Line>()
-  for index, text in @text.trim_prefix("\u{feff}").lines() {
+  for index, text in texts {
     location = "{@name}:{index + 1}"
     if text.trim().chars.first_where(is_unusual_break) is some(char) {
       number = Int(char).hex(4).upper_ascii()
@@ -33,6 +35,12 @@ pub fn Source.lines(self) -> List<Line> {
     if comment is not none and code.ends_with(last_word) {
       fail line.mistake(
         "`{last_word}` has a `#` joined to it; remove that, or put a space before it to begin a comment"
+      )
+    }
+
+    if ends_in_digit and index == texts.size - 1 and comment is none {
+      fail line.mistake(
+        "the file ends in a digit, so it may be cut short; if it's whole, end this line"
       )
     }
 
