@@ -721,6 +721,51 @@ test "a file that ends in a digit may be cut short, unless that's in a comment" 
   })
 }
 
+fn hidden_in_word(number: Int, code: Str) -> Text {
+  "word {number} has {code}, which is invisible or an unusual space; type that word again"
+}
+
+test "an invisible mark or a no-break space in a word is a mistake" with scenarios {
+  twins = "site muhanga 0 0 1800;site muhanga\u{200e} 1200 -2500 1800;point gate 1000 -2000 1950"
+  mission = "mission m;launch muhanga parcels 0;fly gate;land muhanga;end"
+  with_tool(() => {
+    expect run_with_example_aircraft("{twins};{mission}", "090/6.5")
+      == mistaken("m:2: {hidden_in_word(2, "U+200E")}")
+    expect run_with_zones(hop, zone_lines("ridge\u{a0}below\u{a0}1700", (0, 0), (9, 9)), "090/6.5")
+      == mistaken("zones.txt:1: {hidden_in_word(2, "U+00A0")}")
+
+    // Only the first of these is the file's byte-order mark.
+    change_aircraft("entries", "\u{feff}\u{feff}entries")
+    expect run_steps("") == mistaken("aircraft:1: {hidden_in_word(1, "U+FEFF")}")
+  })
+}
+
+test "accents, equal figures and anything in a comment are no mistakes" with scenarios {
+  expected = """
+    Mission m, wind from 000 at 0.0 m/s
+    Entries: 3 of 30 (0 removed)
+    Required reserve: 150 Wh
+
+    #  Entry        East  North   Alt  Time  Reserve  Fallback  Reserve there
+    1  launch base     0      0  1800  0:00    888.0
+    2  fly hôpital     0  14000  1900  8:20    804.0  hôpital           796.0
+    3  land            0  14000  1900  8:20    796.0
+
+    """
+  lines = [
+    "\u{feff}#route#1, as pasted:\u{a0}\u{200e}",
+    "site base 0 0 1800\t#home",
+    "site hôpital 0 14000 1900 ## was site#2",
+    "mission m\nlaunch base parcels 1\nland hôpital\nend\n",
+  ]
+
+  with_tool(() => {
+    write_file("a", example_aircraft.replace("0.08", "0.09").replace("empty 500", "empty 540"))
+    write_file("m", lines.join("\n"))
+    expect run_command("--aircraft a --wind 000/0 m") == CommandResult { stdout: expected }
+  })
+}
+
 type FileNumber = Int where 0 <= it < 3
 type Damage = byte(u8) | digits(Int) | lost_line | cut_short
 
