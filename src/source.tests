@@ -84,3 +84,42 @@ test "wherever a file is cut short, no number is read with digits missing" {
     }
   }
 }
+
+// These are copied from the Unicode standard, and not from the library that the program asks.
+fn is_control(code: Int) -> Bool { code is 0..=0x1f | 0x7f..=0x9f }
+
+fn is_white_space(code: Int) -> Bool {
+  code is 0x9..=0xd | 0x20 | 0x85 | 0xa0 | 0x1680 | 0x2000..=0x200a
+    or code is 0x2028 | 0x2029 | 0x202f | 0x205f | 0x3000
+}
+
+fn is_ignorable(code: Int) -> Bool {
+  code is 0xad | 0x34f | 0x61c | 0x115f | 0x1160 | 0x17b4 | 0x17b5 | 0x180b..=0x180f
+    or code is 0x200b..=0x200f | 0x202a..=0x202e | 0x2060..=0x206f | 0x3164 | 0xfe00..=0xfe0f
+    or code is 0xfeff | 0xffa0 | 0xfff0..=0xfff8
+    or code is 0x1bca0..=0x1bca3 | 0x1d173..=0x1d17a | 0xe0000..=0xe0fff
+}
+
+test "a word may hold any character but those that hide, and a mistake gives the code" {
+  set_time_limit(120s)
+  for code in 0..=0x10ffff {
+    char = Char.of(u32(code)) else continue
+    if char is ' ' | '\t' | '\n' | '#' { continue }
+    hides = is_control(code) or is_white_space(code) or is_ignorable(code)
+    lines = Source { name: "f", text: "fly a{char}b" }.lines() catch e {
+      expect hides and e.location == "f:1"
+      expect e.message.contains("U+{code.hex(4).upper_ascii()},")
+      continue
+    }
+
+    expect not hides and lines[0].words == ["fly", "a{char}b"]
+  }
+}
+
+test "a character that hides is a mistake anywhere in a word, and nowhere in a comment" {
+  char = each("\u{0}", "\u{7f}", "\u{9b}", "\u{a0}", "\u{200e}", "\u{feff}", "\u{e0041}")
+  line =
+    each("_fly é", "fly_ é", "fly _é", "fly é_", "fly _ é", "fly é _", "_", "_# c", "fly é_ # c")
+  expect words_in("end\n{line.replace("_", char)}\n") is none
+  expect words_in("end #{line.replace("_", char)}\n") == ["end"]
+}
