@@ -21,6 +21,7 @@
 15. No list is made from an energy table with a `loaded` figure below its `empty` one.
 16. No list is made from a file that has a `#` joined to a word, outside a comment.
 17. No list is made from a file whose very last character is a digit, outside a comment.
+18. No list is made from a file that has a control character, a Unicode space or a default ignorable character in a word, outside a comment.
 
 ## Other rules
 - The list is a table for review. The launch, each point, each setting change, each drop and the landing take one entry. A fallback takes none, and is given by name alone.
@@ -40,6 +41,6 @@
 - A mistake in a zone's outline is reported at its `zone` line, with the corner at fault if there is one. A zone may have the same name as a place or a part.
 - A speed that's overridden before any leg, drop or landing is removed, even if it couldn't be flown.
 - A refusal's shortfall is rounded up to a tenth of a Wh, and a time up to a second.
-- Control characters in a name are replaced when it's printed, so that they can't rewrite the list on a terminal.
-- A file's lines end with LF or CR LF. Any other line break within a line, such as a lone CR, is a mistake, even in a comment, since editors disagree on whether it begins a new line.
+- Only a file's first byte-order mark is skipped. A second is a mistake, like any other invisible character.
+- A file's lines end with LF or CR LF. Any other line break within a line, such as a lone CR, is a mistake, even in a comment, since editors disagree on whether it begins a new line. A CR or a form feed at either end of a line is skipped like a space, so it's in no word, and a comment may follow it.
 - Numbers outside these ranges are mistakes: coordinates within 10,000 km of the grid's origin, altitudes within 20 km of sea level, airspeeds of 1 to 200 m/s, winds up to 200 m/s, energies up to 100,000 Wh, and powers of 1 W to 1 MW.

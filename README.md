@@ -30,6 +30,7 @@ The aircraft's file and the mission files are lines of words, with spaces or tab
 
 - A comment begins with a `#` at the start of a line, or after a space or tab. Outside a comment, a `#` that's joined to the word before it is a mistake, so `route#1` isn't a name.
 - A file whose very last character is a digit, outside a comment, is a mistake, since it may be cut short. If it's whole, ending the line mends it. Other files need no last line ending, such as one that stops at `end`.
+- Outside comments, a word is a mistake if it holds a control character, any Unicode space, or a character that Unicode calls default ignorable. The message gives its code, such as U+200E. A byte-order mark at a file's start is skipped, and names such as `hôpital` work.
 
 ## The aircraft's file
 [examples/aircraft.txt](examples/aircraft.txt) shows every line, and all are required. A leg costs its time in the wind at the table's power for its airspeed, plus the metres that it climbs. Descending gives nothing back. The `loaded` figures apply while any parcel is on board. A mission is refused if the speed on a leg, at a drop or at the landing has no row, or isn't faster than the wind.

@@ -203,14 +203,12 @@ test "a step that follows a comment and a lone CR isn't silently left out" with 
 // On a terminal, such a name could erase or rewrite the numbers that are being reviewed.
 test "a name's control characters are never printed" with scenarios {
   name = "x\u{1b}[2J"
-  (place, exit_code) = each(("0 100 1500", 0), ("0 900000 1500", 1), ("0 0 {name}", 2))
+  place = each("0 100 1500", "0 900000 1500", "0 0 {name}")
   with_tool(() => {
     lines = "site {name} {place};mission {name};launch base parcels 0;fly {name};land base;end"
     write_file("m", lines.replace(";", "\n"))
-    run = run_command("--aircraft aircraft --wind 0/0 network m")
-    printed = run.stdout + run.stderr
-    expect Int(run.exit_code) == exit_code
-    expect printed.contains("[2J") and not printed.contains("\u{1b}")
+    expect run_command("--aircraft aircraft --wind 0/0 network m")
+      == mistaken("m:1: {hidden_in_word(2, "U+001B")}")
   })
 }
 
@@ -368,8 +366,8 @@ test "a zone whose sides cross is a mistake in its own file" with scenarios {
 
 test "a zone's control characters are never printed" with scenarios {
   with_tool(() => {
-    run = run_with_zones(hop, zone_lines("x\u{1b}[2J", (0, 0), (1, 1)), "000/0")
-    expect run.exit_code == 1 and run.stderr.contains("[2J") and not run.stderr.contains("\u{1b}")
+    expect run_with_zones(hop, zone_lines("x\u{1b}[2J", (0, 0), (1, 1)), "000/0")
+      == mistaken("zones.txt:1: {hidden_in_word(2, "U+001B")}")
   })
 }
 

@@ -1,4 +1,5 @@
 // What the input files have in common: lines of words, with comments.
+import unicode
 import ./route { Airspeed, Lights, max_airspeed }
 
 pub data Source { name: Text, text: Text }
@@ -14,23 +15,39 @@ fn is_unusual_break(char: Char) -> Bool {
   char is '\r' | '\u{b}' | '\u{c}' | '\u{85}' | '\u{2028}' | '\u{2029}'
 }
 
+// A word with one of these could pass for another word, or for two.
+fn is_hidden(char: Char) -> Bool {
+  char.is_space() or unicode.category(char) is :control or unicode.is_default_ignorable(char)
+}
+
+// A line of nothing else has neither kind, which saves looking up each of its characters.
+const plain = ascii_set_where(byte => byte is '\t' | ' '..='~')
+
+fn code_text(char: Char) -> Text { "U+{Int(char).hex(4).upper_ascii()}" }
+
+fn Line.check_characters(self, text: Str) {
+  if text.trim().chars.first_where(is_unusual_break) is some(char) {
+    fail @mistake("this has a line break, {code_text(char)}, that isn't LF or CR LF")
+  }
+
+  for at, word in @words {
+    char = word.chars.first_where(is_hidden) else continue
+    fail @mistake(
+      "word {at + 1} has {code_text(char)}, which is invisible or an unusual space; type that word again"
+    )
+  }
+}
+
 // Returns the lines that have any words.
 pub fn Source.lines(self) -> List<Line> {
-  texts = @text.trim_prefix("\u{feff}").lines()
+  texts = @text.lines()  // This skips one byte-order mark.
   ends_in_digit = @text.bytes.last() is some(byte) and byte.is_digit()
   var lines = List<Line>()
   for index, text in texts {
-    location = "{@name}:{index + 1}"
-    if text.trim().chars.first_where(is_unusual_break) is some(char) {
-      number = Int(char).hex(4).upper_ascii()
-      fail Mistake {
-        location,
-        message: "this has a line break, U+{number}, that isn't LF or CR LF",
-      }
-    }
-
     (code, comment) = text.cut('#')
-    line = Line { location, words: code.words().map(word => "{word}") }
+    line = Line { location: "{@name}:{index + 1}", words: code.words().map(word => "{word}") }
+    if text.bytes.skip(0, plain) < text.size { line.check_characters(text) }
+
     last_word = line.words.last() else continue
     if comment is not none and code.ends_with(last_word) {
       fail line.mistake(
