@@ -46,27 +46,53 @@ write '
   for (y = 1000; y <= 41000; y += 100) print "fly p" y
   print "end"' > network
 
-# Writes 102,400 zones. $1 gives the top of the one at x and y.
+# Writes 102,400 zones to the files $1_west and $1_east. $2 gives the top of the one at x and y.
 terrain() {
-  write '
-    for (x = -80000; x < 80000; x += 500) for (y = -80000; y < 80000; y += 500)
-      zone("t" x "_" y " below " ('"$1"'), x, y, 500, 500)'
+  cells='for (y = -80000; y < 80000; y += 500) zone("t" x "_" y " below " ('"$2"'), x, y, 500, 500)'
+  write "for (x = -80000; x < 0; x += 500) $cells" > "$1_west"
+  write "for (x = 0; x < 80000; x += 500) $cells" > "$1_east"
 }
 
-terrain 1700 > plain
-write 'zone("closure", -15000, 10000, 30000, 30000)' > across
+# Nothing on the plain is in the way. Outside the corridor's valley, each site has a hill in the way.
+terrain plain 1700
+terrain hills 'x * x <= 1000000 ? 1700 : 1850 + (x / 500 * 37 + y / 500 * 91 + 40000) % 400'
 
-# Saves the refusal for these files of zones in the file err. It takes about a second, and the
-# limit leaves room for a slow machine.
-refuse() {
+# The corridor runs through the first two closures. It passes over the others, but no diversion does.
+write 'zone("closure", -15000, 10000, 30000, 30000)' > across
+write 'for (y = 10000; y < 40000; y += 100) zone("strip" y, -150, y, 300, 100)' > strips
+write 'zone("floor below 1999", -15000, 10000, 30000, 30000)' > floor
+write 'for (x = -15000; x <= 0; x += 15000) zone("half" x " below 1999", x, 10000, 15000, 30000)' > halves
+
+# $1 is a pattern for the refusal, and the rest are files of zones. Each takes about a second, and
+# the limit leaves room for a slow machine.
+expect_refusal() {
+  expected=$1
+  shift
   code=0
   timeout 20 "$PROGRAM" --aircraft aircraft --wind 090/6.5 network "$@" mission > out 2> err ||
     code=$?
-  if [ "$code" != 1 ] || [ -s out ]; then
-    echo "$*: expected a refusal within 20 s, but got exit code $code"
+  if [ "$code" != 1 ] || [ -s out ] || ! grep -qx "waypoints: refused: $expected" err; then
+    echo "$*: expected '$expected' within 20 s, but got exit code $code: $(cat err)"
     exit 1
   fi
 }
 
-refuse plain across
-grep -qxF 'waypoints: refused: entry 3 (fly p40100): the leg enters zone closure' err
+# Tries the closure $2 after, among and before the terrain $1, and expects the refusal $3.
+try_every_order() {
+  expect_refusal "$3" "$1_west" "$1_east" "$2"
+  expect_refusal "$3" "$1_west" "$2" "$1_east"
+  expect_refusal "$3" "$2" "$1_west" "$1_east"
+}
+
+cut_off='no fallback is clear and in reach; s[0-9]* is cut off by zone .*'
+try_every_order plain across 'entry 3 (fly p40100): the leg enters zone closure'
+try_every_order plain strips 'entry 3 (fly p40100): the leg enters zone strip10000'
+try_every_order plain floor "entry 3 (fly p39900): $cut_off"
+try_every_order plain halves "entry 3 (fly p39900): $cut_off"
+try_every_order hills across 'entry 3 (fly p41000): the leg enters zone closure'
+try_every_order hills strips 'entry 3 (fly p41000): the leg enters zone strip10000'
+try_every_order hills floor "entry 3 (fly p41000): $cut_off"
+try_every_order hills halves "entry 3 (fly p41000): $cut_off"
+
+# Of several zones in the way, the first defined is named.
+expect_refusal 'entry 3 (fly p40100): the leg enters zone strip10000' plain_west strips plain_east across
