@@ -26,14 +26,63 @@ pub spec fn Triangle.has_no_point_in(self, zone: Zone) -> Bool {
   }
 }
 
-// Take the part of the triangle that's at the zone's heights, and look at it from above. It's
-// convex, like the outline, so if the two don't touch, one of them has a side with the other beyond
-// it.
-pub fn Triangle.is_clear_of(self, zone: Zone) -> Bool {
+// The first two tests settle most zones of a large map, so they're inline in each search.
+pub inline fn Triangle.is_clear_of(self, zone: Zone) -> Bool {
   claim if result { @has_no_point_in(zone) }
 
   (a, b, c) = @depths(zone.heights)
-  if a < 0 and b < 0 and c < 0 { return true }
+  a < 0 and b < 0 and c < 0 or @is_aside_from(zone) or @misses_outline(zone)
+}
+
+// Whether the whole zone is west, east, south or north of the whole triangle.
+inline fn Triangle.is_aside_from(self, zone: Zone) -> Bool {
+  claim if result { @has_no_point_in(zone) }
+
+  (west, east) = (min(@a.east, min(@b.east, @c.east)), max(@a.east, max(@b.east, @c.east)))
+  (south, north) = (min(@a.north, min(@b.north, @c.north)), max(@a.north, max(@b.north, @c.north)))
+  proof a_line_keeps_them_apart(self, zone, 1, 0, west - 1)
+  proof a_line_keeps_them_apart(self, zone, -1, 0, -east - 1)
+  proof a_line_keeps_them_apart(self, zone, 0, 1, south - 1)
+  proof a_line_keeps_them_apart(self, zone, 0, -1, -north - 1)
+  zone.corners.all(corner => corner.east < west)
+    or zone.corners.all(corner => corner.east > east)
+    or zone.corners.all(corner => corner.north < south)
+    or zone.corners.all(corner => corner.north > north)
+}
+
+// If the triangle's corners reach beyond a line, and the zone's don't, the two have no point in
+// common.
+proof fn a_line_keeps_them_apart(
+  triangle: Triangle,
+  zone: Zone,
+  east: Int,
+  north: Int,
+  limit: Int,
+) {
+  spec is_behind = every corner in zone.corners {
+    east * corner.east + north * corner.north <= limit
+  }
+
+  require east * triangle.a.east + north * triangle.a.north > limit
+  require east * triangle.b.east + north * triangle.b.north > limit
+  require east * triangle.c.east + north * triangle.c.north > limit
+
+  claim if is_behind { triangle.has_no_point_in(zone) }
+
+  prove every weights: Weights {
+    if is_behind and weights.are_valid() { not zone.holds(triangle.point(weights)) }
+  } by {
+    point = triangle.point(weights)
+    prove east * point.east + north * point.north > point.scale * limit
+    if zone.holds(point) { furthest_is_a_corner(zone, point, east, north, limit) }
+  }
+}
+
+// Take the part of the triangle that's at the zone's heights, and look at it from above. It's
+// convex, like the outline, so if the two don't touch, one of them has a side with the other beyond
+// it.
+fn Triangle.misses_outline(self, zone: Zone) -> Bool {
+  claim if result { @has_no_point_in(zone) }
 
   for at, from in zone.corners {
     to = after(zone.corners, at)
