@@ -3,6 +3,7 @@ import ./aircraft { Aircraft, Load, Trip }
 import ./airspace { Triangle }
 import ./charge { charge_after, charge_after_entry, is_safe_route, safe_lists_begin_safely }
 import ./route { Airspeed, Entry, FallbackChoice, Place, Position, Route, State, state_after }
+import ./search { Search }
 import ./wind { Wind, outruns }
 import ./zone { Zone }
 
@@ -199,7 +200,10 @@ pub fn Conditions.best_clear_site(
 
   // The cheapest is usually clear, which saves ranking the others.
   cheapest = try @cheapest_site(choice, at_end, load)
-  if @first_obstacle(from, at_end.position, cheapest.0.position) is none { return cheapest }
+  to = at_end.position
+  var search = Search(@zones)
+  if search.is_clear(Triangle { a: from, b: to, c: cheapest.0.position }) { return cheapest }
+
   if choice is :named(_) { return none }
 
   in_range =
@@ -214,7 +218,13 @@ pub fn Conditions.best_clear_site(
     }
   }
 
-  ranked.first_where(((site, _)) => @first_obstacle(from, at_end.position, site.position) is none)
+  for at, (site, trip) in ranked {
+    invariant every (tried, _) in ranked[..at] { not @is_clear(from, to, tried.position) }
+
+    if search.is_clear(Triangle { a: from, b: to, c: site.position }) { return (site, trip) }
+  }
+
+  none
 }
 
 fn Conditions.plan_leg(
