@@ -20,8 +20,18 @@ fn is_hidden(char: Char) -> Bool {
   char.is_space() or unicode.category(char) is :control or unicode.is_default_ignorable(char)
 }
 
-// A line of nothing else has neither kind, which saves looking up each of its characters.
 const plain = ascii_set_where(byte => byte is '\t' | ' '..='~')
+
+// A quick test that most lines pass, and so need no closer look. Unusual breaks are spaces too.
+fn has_nothing_hidden(text: [u8]) -> Bool {
+  var at = text.skip(0, plain)
+  while text.decode_char(at) is some((char, size)) {
+    if is_hidden(char) { return false }
+    at = text.skip(at + size, plain)
+  }
+
+  true
+}
 
 fn code_text(char: Char) -> Text { "U+{Int(char).hex(4).upper_ascii()}" }
 
@@ -46,7 +56,7 @@ pub fn Source.lines(self) -> List<Line> {
   for index, text in texts {
     (code, comment) = text.cut('#')
     line = Line { location: "{@name}:{index + 1}", words: code.words().map(word => "{word}") }
-    if text.bytes.skip(0, plain) < text.size { line.check_characters(text) }
+    if not has_nothing_hidden(text) { line.check_characters(text) }
 
     last_word = line.words.last() else continue
     if comment is not none and code.ends_with(last_word) {
