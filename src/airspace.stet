@@ -84,17 +84,21 @@ proof fn a_line_keeps_them_apart(
 fn Triangle.misses_outline(self, zone: Zone) -> Bool {
   claim if result { @has_no_point_in(zone) }
 
+  // The triangle's own sides come first, since they settle most zones that aren't aside from it.
+  if @is_apart(zone, across(@a, @b))
+      or @is_apart(zone, across(@b, @c))
+      or @is_apart(zone, across(@c, @a)) {
+    return true
+  }
+
   for at, from in zone.corners {
     to = after(zone.corners, at)
     outward = Direction { east: to.north - from.north, north: from.east - to.east }
     if @is_beyond(outward, outward.reach(from.east, from.north), zone.heights) { return true }
   }
 
-  // That part's sides are the triangle's own, and the level line where it leaves those heights.
-  @is_apart(zone, across(@a, @b))
-    or @is_apart(zone, across(@b, @c))
-    or @is_apart(zone, across(@c, @a))
-    or @is_apart(zone, @slope())
+  // That part has one more side, the level line where it leaves those heights.
+  @is_apart(zone, @slope())
 }
 
 type Depth = Int where -2 * max_altitude <= it <= 2 * max_altitude
