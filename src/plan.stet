@@ -341,6 +341,12 @@ pub fn Conditions.plan(self, route: Route) -> Plan {
   needed = 1 + route.entries.size
   if needed > @aircraft.max_entries { fail Refusal.too_long(needed) }
   pad = route.launch.position
+
+  // A safe route is safe before its first entry, so its launch is in no zone.
+  prove if is_safe_route(self, route) { @is_clear(pad, pad, pad) } by {
+    prove charge_after(self, route, route.entries[..0]) is not none
+  }
+
   if @first_obstacle(pad, pad, pad) is some(zone) { fail Refusal.launch_in_zone(zone) }
   launch_reserve = @aircraft.battery - @aircraft.launch
   if launch_reserve < @aircraft.reserve { fail Refusal.at_launch(launch_reserve) }
