@@ -73,6 +73,8 @@ proof fn a_line_keeps_them_apart(
     if is_behind and weights.are_valid() { not zone.holds(triangle.point(weights)) }
   } by {
     point = triangle.point(weights)
+
+    // Every point of the triangle is beyond the line, like its corners.
     prove east * point.east + north * point.north > point.scale * limit
     if zone.holds(point) { furthest_is_a_corner(zone, point, east, north, limit) }
   }
