@@ -1,7 +1,7 @@
 # Notes
 
 ## Open questions
-- What should happen on a leg whose named fallback is out of reach, or cut off by a zone? The ticket for `fallback to` doesn't say. The mission is refused, even if another site would do, since rules 3 and 9 have to hold and the planner asked for that site.
+None.
 
 ## Rules that must always hold
 1. Shortening the list never changes the path that the aircraft flies, or where it drops and lands.
@@ -44,4 +44,3 @@
 - Only a file's first byte-order mark is skipped. A second is a mistake, like any other invisible character.
 - A file's lines end with LF or CR LF. Any other line break within a line, such as a lone CR, is a mistake, even in a comment, since editors disagree on whether it begins a new line. A CR or a form feed at either end of a line is skipped like a space, so it's in no word, and a comment may follow it.
 - Numbers outside these ranges are mistakes: coordinates within 10,000 km of the grid's origin, altitudes within 20 km of sea level, airspeeds of 1 to 200 m/s, winds up to 200 m/s, energies up to 100,000 Wh, and powers of 1 W to 1 MW.
-- A corridor through or over a closure is refused within a few seconds, among 100,000 zones and 500 sites, wherever the closure is defined.

@@ -32,6 +32,8 @@ The aircraft's file and the mission files are lines of words, with spaces or tab
 - A file whose very last character is a digit, outside a comment, is a mistake, since it may be cut short. If it's whole, ending the line mends it. Other files need no last line ending, such as one that stops at `end`.
 - Outside comments, a word is a mistake if it holds a control character, any Unicode space, or a character that Unicode calls default ignorable. The message gives its code, such as U+200E. A byte-order mark at a file's start is skipped, and names such as `hôpital` work.
 
+These rules, and the one about `loaded` figures below, have limits. They don't catch a wrong figure that's still plausible, a file that's cut between lines, or visible letters that look alike, such as a Latin and a Cyrillic `a`.
+
 ## The aircraft's file
 [examples/aircraft.txt](examples/aircraft.txt) shows every line, and all are required. A leg costs its time in the wind at the table's power for its airspeed, plus the metres that it climbs. Descending gives nothing back. The `loaded` figures apply while any parcel is on board. A mission is refused if the speed on a leg, at a drop or at the landing has no row, or isn't faster than the wind.
 
@@ -69,6 +71,10 @@ A corridor, a pattern or an approach can be split into choices by these lines. T
     when wind from 45 to 180 up to 12
     otherwise
 
+A calm's direction still picks a choice. So `when wind from 0 to 180` suits `090/0`, and not `270/0`.
+
+The settings before a corridor's first point apply to the leg that joins it, at whichever end. In a reversed corridor, that's the leg to its last point.
+
 ## Naming a fallback
     mission nyanza_blood
       launch muhanga parcels 1
@@ -80,7 +86,7 @@ A corridor, a pattern or an approach can be split into choices by these lines. T
 
 After `fallback to SITE`, that site is the fallback of every leg until the next `fallback` line. That includes the legs of corridors, holds and approaches, and the leg to the landing. The *Fallback* column names it, and *Reserve there* is for that site. `fallback automatic` goes back to the clear site that leaves the most, which is also how every mission begins.
 
-A named site still has to be [clear](#zones), and to leave the required reserve, on each of its legs. If it doesn't, the mission is refused, even if another site would do.
+A named site still has to be [clear](#zones), and to leave the required reserve, on each of its legs. If it's out of reach or cut off, the mission is refused, even if another site would do.
 
 Neither line takes an entry, appears in the list or counts as removed, and neither changes the path or the settings. A line with no leg under it has no effect, and flying to where the aircraft already is isn't a leg.
 
@@ -102,7 +108,7 @@ The corners go round a convex outline, in either direction. Fewer than three cor
 
 A mission is refused if it launches in a zone, or if any part of a leg enters one. A site is *clear* for a leg if the straight diversion to it from every point of the leg enters no zone. Only a clear site can be a fallback, and it still needs the required reserve.
 
-A leg over a ridge may have no clear site. Put a point on the crest, so that each side gets its own fallback. Between two automatic stretches, a point in the middle of a straight leg stays, and takes an entry, if the best clear site for the stretch from it to the next point isn't clear for the leg that removing it would make. Points are judged in flying order.
+A leg over a ridge may have no clear site. Put a point on the crest, so that each side gets its own fallback. Between two automatic stretches, a point in the middle of a straight leg stays, and takes an entry, if the best clear site for the stretch from it to the next point isn't clear for the leg that removing it would make. Points are judged in flying order. One that stays isn't judged again when a later one is removed, so a list may be longer than it needs to be.
 
 ## What a planner has to allow for
 An accepted mission is only as safe as these assumptions. The figures are for the example's aircraft.
@@ -142,9 +148,13 @@ These are proved of the command:
 - The output ends with that list. It's written at most once, and only for an accepted mission.
 - Given a valid command line that doesn't ask for help, the exit code is 0 just when the list was written. A refused mission gives 1.
 
+It's also proved that no energy table that the tool can hold makes a flight cheaper loaded than empty, for the same time and climb.
+
 These are only tested:
 
 - Reading the files and `--wind`: that no site, zone or step is missed, and that every number and unit is read rightly. Also that a repeated option is a mistake.
+- That swapped figures, a joined `#`, a last digit and a hidden character are each reported as a mistake. The last is tried with every Unicode character.
+- That a corridor through or over a closure is refused within seconds among 102,400 zones and 500 sites, wherever the closure is defined (test/closure.sh). It can take longer if hundreds of sites are each cut off by a different zone.
 - That a zone's outline is accepted just when it's convex. The proofs about zones cover all that an outline encloses only if it's convex.
 - The rest of the expansion: corridors, holds, approaches, their settings, and the choices by wind. Adding an offset to a place is proved, but not that they're the right offset and place.
 - That each leg follows the last `fallback` line above it, and that those lines add no entry and change no point or setting.

@@ -66,3 +66,6 @@ These go on from the first review's four, and use the example's aircraft.
 6. **Two sites can be printed with the same name.** Add `site muhanga 1200 -2500 1800` to the example, with an invisible U+200E after the name, as pasted text can have. It isn't reported as a repeat, and it becomes entry 2's fallback. The list leaves the mark out and says `muhanga`, so a reviewer would take a site 2.8 km away for the base.
 7. **An energy table may cost less loaded than empty.** With its figures swapped to `loaded 500 empty 540`, a 140 km flight with a parcel in a calm is listed as landing with 185.5 Wh. By the true table it's 20 Wh short of its reserve. Nothing warns of the swap.
 8. **A zone can lose its altitude without a mistake being reported.** `zone ridge#1 below 2000` is read as `zone ridge` and a comment. With no-break spaces, `ridge below 2000` is read as one name. Both close all heights, which errs on the safe side, but the example is then refused, in the second case with "the leg enters zone ridge below 2000" for a leg that's above that there.
+
+### Since then
+The bug is fixed. Items 6 to 8 are now mistakes, and so is item 2 if the file is cut in a number. The owner kept items 1, 3, 4 and 5 as they are, and README.md says each.
