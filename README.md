@@ -166,7 +166,7 @@ These are only tested:
 - What a refusal says. Rounding its shortfall up is proved, but not which shortfall, site or zone is named.
 - That a well-written mission gets as far as being planned, and an accepted one as far as being written. Also exit codes 2 and 3, and that no input crashes the program.
 
-Generated aircraft, winds, zones and missions, which use the whole language, are run through the command. Every word that it prints, but for the count of removed entries, is compared with an independent model's (src/review.tests). A second model flies printed lists in the unrounded wind, and diverts from points along each leg. It never finds less energy than a list promised (src/model.tests). A third works out in another way whether a zone is entered, and has to agree exactly (src/airspace.tests).
+Generated aircraft, winds, zones and missions, which use the whole language, are run through the command. Every word that it prints, but for the count of removed entries, is compared with an independent model's (src/test_models/output_model.tests). A second model flies printed lists in the unrounded wind, and diverts from points along each leg. It never finds less energy than a list promised (src/test_models/energy_model.tests). A third works out in another way whether a zone is entered, and has to agree exactly (src/test_models/zone_model.tests).
 
 Two things that the proofs use are checked at run time. One is that the wind's parts come to at most 0.01 mm/s more than its speed. The other is that a named site that's found clear for two stretches of a straight leg is found clear for the whole of it. If it ever weren't, the point between them would stay.
 

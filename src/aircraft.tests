@@ -1,4 +1,4 @@
-import ./samples { place, sample_aircraft }
+import ./test_support/samples { place, sample_aircraft }
 import ./wind { Wind }
 
 fn trip_north(speed: Airspeed, load: Load, altitude: Int, wind: Wind) -> Trip? {

@@ -1,4 +1,4 @@
-import ./samples { sample_aircraft, sample_aircraft_file }
+import ./test_support/samples { sample_aircraft, sample_aircraft_file }
 
 fn mistake_after(original: Str, replacement: Str) -> Text {
   text = sample_aircraft_file.replace(original, replacement)

@@ -1,7 +1,7 @@
 import random { Rng }
-import ./barriers { Barrier, draw_barrier }
-import ./drafts { Point, between, pick }
-import ./samples { block, place }
+import ./test_models/zone_model { Barrier, draw_barrier }
+import ./test_support/random_missions { Point, between, pick }
+import ./test_support/samples { block, place }
 import ./zone { Corner }
 
 fn at(east: Int, north: Int, altitude: Int = 0) -> Position {

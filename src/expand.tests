@@ -1,5 +1,7 @@
 import random
-import ./drafts { Deed, Draft, Flight, Mode, Move, Point, Spot, draw_draft, draw_weather }
+import ./test_support/random_missions {
+  Deed, Draft, Flight, Mode, Move, Point, Spot, draw_draft, draw_weather,
+}
 import ./mission_file { read_program }
 import ./source { Source }
 import ./wind { Tenths }

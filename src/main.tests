@@ -1,6 +1,6 @@
 // These tests run the real main on a simulated machine.
 import server/scenarios { CommandResult, run_command, start_command, write_file }
-import ./samples { sample_aircraft_file }
+import ./test_support/samples { sample_aircraft_file }
 
 const network = """
   site base 0 0 1500

@@ -1,4 +1,4 @@
-import ./samples { block, naming, place }
+import ./test_support/samples { block, naming, place }
 
 const network = "site base 0 0 1500\npoint ridge -40 9000 1900\nsite strip 5 6 7\n"
 

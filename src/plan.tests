@@ -1,5 +1,5 @@
 import ./aircraft { watt_hour }
-import ./samples { block, naming, place, sample_aircraft }
+import ./test_support/samples { block, naming, place, sample_aircraft }
 
 const base = place("base", 0, 0)
 

@@ -1,6 +1,6 @@
 import random
-import ./drafts { between }
-import ./samples { block, place }
+import ./test_support/random_missions { between }
+import ./test_support/samples { block, place }
 
 // There are enough masts for obstacles to be kept, and for searches to resume.
 test "a site is clear just when no zone is in the way, whatever was tried before" (seed: u64) {

@@ -1,5 +1,5 @@
 import ./route { Action, Lights, Place }
-import ./samples { block, naming, place, sample_aircraft }
+import ./test_support/samples { block, naming, place, sample_aircraft }
 import ./wind { Wind }
 
 const base = place("base", 0, 0)

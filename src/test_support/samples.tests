@@ -1,7 +1,7 @@
 // Values that several modules' tests use.
-import ./aircraft { Aircraft, Climb, Power, watt_hour }
-import ./route { FallbackChoice, Place, Position, Settings }
-import ./zone { Corner, Heights, Zone }
+import /src/aircraft { Aircraft, Climb, Power, watt_hour }
+import /src/route { FallbackChoice, Place, Position, Settings }
+import /src/zone { Corner, Heights, Zone }
 
 // The numbers are round. In still air at 25 m/s, a kilometre costs 5 Wh loaded and 4 Wh empty.
 pub fn sample_aircraft() -> Aircraft {

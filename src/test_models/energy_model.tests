@@ -1,8 +1,8 @@
 // Flies generated missions by a plain model in floats, and holds the printed list against it. The
 // model shares no code with the program.
 import server/scenarios { run_command, write_file }
-import ./main
-import ./samples { sample_aircraft_file }
+import /src/main
+import /src/test_support/samples { sample_aircraft_file }
 
 type Kilometres = Int where -12 <= it <= 12
 type Hundreds = Int where 0 <= it <= 3

@@ -1,14 +1,14 @@
 // Works out every word that the command should print for a generated aircraft, wind and mission.
 // It's written from README.md, and shares no code with the program. It rounds as README.md says, so
-// it needs no tolerance. model.tests checks that the rounding does no harm.
+// it needs no tolerance. energy_model.tests checks that the rounding does no harm.
 import random { Rng }
 import server/scenarios { run_command, write_file }
-import ./barriers { Barrier, draw_barrier }
-import ./drafts {
+import ./zone_model { Barrier, draw_barrier }
+import /src/test_support/random_missions {
   Deed, Draft, Mode, Move, Point, Spot, Weather, between, draw_draft, draw_point,
   draw_straight_draft, draw_weather, lights_text, one_in, pick, speeds, tenths_text,
 }
-import ./main
+import /src/main
 
 data ByLoad { loaded: Int, empty: Int }
 
