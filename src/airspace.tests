@@ -1,6 +1,7 @@
 import random { Rng }
 import ./test_models/zone_model { Barrier, draw_barrier }
-import ./test_support/random_missions { Point, between, pick }
+import ./test_support/chance { between, pick }
+import ./test_support/random_missions { Point }
 import ./test_support/samples { block, place }
 import ./zone { Corner }
 
@@ -49,7 +50,8 @@ fn zone_of(barrier: Barrier) -> Zone {
   }
 }
 
-fn draw_point(edit rng: Rng, steps: Int, spacing: Int, rise: Int) -> Point {
+// Returns a point that is up to `steps` spacings from the origin, along each axis of the map.
+fn draw_point_within(edit rng: Rng, steps: Int, spacing: Int, rise: Int) -> Point {
   Point {
     east: spacing * between(edit rng, -steps, steps),
     north: spacing * between(edit rng, -steps, steps),
@@ -64,10 +66,10 @@ test "a triangle is clear just when the model finds no point of it in the zone" 
   var rng = random.new(seed), clear = 0
   for _ in 0..1000 {
     (spacing, rise) = pick(edit rng, [(1, 1), (max_coordinate / 6, max_altitude / 2)])
-    start = draw_point(edit rng, 2, spacing, rise)
+    start = draw_point_within(edit rng, 2, spacing, rise)
     barrier = draw_barrier(edit rng, "z", start, spacing)
     steps = pick(edit rng, [1, 3, 6])
-    points = List.filled_by(3, _ => draw_point(edit rng, steps, spacing, rise))
+    points = List.filled_by(3, _ => draw_point_within(edit rng, steps, spacing, rise))
     (a, b, c) = (points[0], pick(edit rng, points[..2]), pick(edit rng, points[1..]))
     for (from, to, site) in [(a, b, c), (points[0], points[1], points[2])] {
       triangle = Triangle { a: from.position(), b: to.position(), c: site.position() }

@@ -1,9 +1,8 @@
 import random
-import ./test_support/random_missions {
-  Deed, Draft, Flight, Mode, Move, Point, Spot, draw_draft, draw_weather,
-}
 import ./mission_file { read_program }
 import ./source { Source }
+import ./test_models/expansion_model { Flight, Move, written_flight }
+import ./test_support/random_missions { Draft, Mode, Point, Spot, draw_draft, draw_weather }
 import ./wind { Tenths }
 
 const network =
@@ -206,7 +205,7 @@ test "any mission expands to the flight that was written" (seed: u64, defaults: 
   program = read_program([Source { name: "m", text: draft.network_file() + draft.mission_file() }])
   wind = Wind(weather.from, Tenths.units(weather.tenths))
   mode = Mode { speed: defaults.speed, is_lit: defaults.lights is :on }
-  written = draft.flight(mode, weather) catch e {
+  written = written_flight(draft, mode, weather) catch e {
     expect expand(program, defaults, wind) fails Problem.no_choice(e.part)
     return
   }

@@ -1,5 +1,5 @@
 import random
-import ./test_support/random_missions { between }
+import ./test_support/chance { between }
 import ./test_support/samples { block, place }
 
 // There are enough masts for obstacles to be kept, and for searches to resume.

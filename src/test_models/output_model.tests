@@ -3,12 +3,14 @@
 // it needs no tolerance. energy_model.tests checks that the rounding does no harm.
 import random { Rng }
 import server/scenarios { run_command, write_file }
-import ./zone_model { Barrier, draw_barrier }
-import /src/test_support/random_missions {
-  Deed, Draft, Mode, Move, Point, Spot, Weather, between, draw_draft, draw_point,
-  draw_straight_draft, draw_weather, lights_text, one_in, pick, speeds, tenths_text,
-}
 import /src/main
+import /src/test_support/chance { between, one_in, pick }
+import /src/test_support/random_missions {
+  Draft, Mode, Point, Spot, Weather, draw_draft, draw_route_point, draw_straight_draft,
+  draw_weather, lights_text, speeds, tenths_text,
+}
+import ./expansion_model { Move, written_flight }
+import ./zone_model { Barrier, draw_barrier }
 
 data ByLoad { loaded: Int, empty: Int }
 
@@ -322,7 +324,7 @@ fn rows_of(case: Case, entries: [Entry]) -> List<Text> {
 fn expected_review(case: Case) -> List<Text> {
   (draft, craft, wind) = (case.draft, case.craft, case.wind)
   weather = "wind from {wind.from.zero_pad(3)} at {tenths_text(wind.tenths)} m/s"
-  flight = draft.flight(craft.defaults, wind) catch e {
+  flight = written_flight(draft, craft.defaults, wind) catch e {
     fail Refused { message: "{e.part} has no choice for a {weather}" }
   }
 
@@ -360,7 +362,7 @@ fn draw_case_with_zones(edit rng: Rng) -> Case {
   var case = draw_case(edit rng)
   if not one_in(edit rng, 4) { case.draft = draw_straight_draft(edit rng) }
   for at in 0..between(edit rng, 1, 4) {
-    var start = draw_point(edit rng, 650)
+    var start = draw_route_point(edit rng, 650)
     start.east += pick(edit rng, [-390, -130, 130, 390])
     case.zones.push(draw_barrier(edit rng, "zone{at}", start, pick(edit rng, [65, 130])))
   }
@@ -432,7 +434,7 @@ test "with zones, a mission that's safe as written is refused only for its lengt
       case = draw_case_with_zones(edit rng)
       error = run_case(edit rng, case)
       errors.push(error)
-      flight = case.draft.flight(case.craft.defaults, case.wind) catch _ { continue }
+      flight = written_flight(case.draft, case.craft.defaults, case.wind) catch _ { continue }
       if case.is_safe(flight.moves) {
         expect error.is_empty() or error.contains("the aircraft accepts")
         shortest = straightened(case.draft.launch.at, flight.moves, (_, _, _, _) => false)
@@ -464,7 +466,7 @@ test "with named fallbacks too, a mission that's safe as written is refused only
       case.draft.add_fallbacks(edit rng)
       error = run_case(edit rng, case)
       errors.push(error)
-      flight = case.draft.flight(case.craft.defaults, case.wind) catch _ { continue }
+      flight = written_flight(case.draft, case.craft.defaults, case.wind) catch _ { continue }
       pad = case.draft.launch.at
       legs = straightened(pad, flight.moves, (_, _, _, _) => true)
       if not case.is_safe(legs) { continue }

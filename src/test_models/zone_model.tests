@@ -1,7 +1,9 @@
 // Makes up zones, and works out from README.md's rules what enters them. The program looks for a
 // gap between the two shapes. This shares no code with it, and looks for a point that's in both.
+// airspace.tests compares the two, and the output model builds on it.
 import random { Rng }
-import /src/test_support/random_missions { Point, between, one_in }
+import /src/test_support/chance { between, one_in }
+import /src/test_support/random_missions { Point }
 
 // The outline may go round either way. `low` and `high` are the closed altitudes' limits.
 pub data Barrier { name: Text, low: Int?, high: Int?, outline: List<(Int, Int)> }

@@ -1,6 +1,7 @@
-// Makes up missions that use the whole language, and works out from README.md's rules how each is
-// flown. This shares no code with the program.
+// Makes up missions that use the whole language, and writes them as files. This shares no code with
+// the program.
 import random { Rng }
+import ./chance { between, one_in, pick }
 
 pub data Point { east: Int, north: Int, altitude: Int }
 pub data Spot { name: Text, at: Point }
@@ -8,7 +9,7 @@ pub data Mode { speed: Int, is_lit: Bool }
 pub data Weather { from: Int, tenths: Int }
 
 // A part is named by its position among those of its kind.
-type Line =
+pub type Line =
   | speed(Int)
   | lights(is_lit: Bool)
   | fly(Spot)
@@ -19,18 +20,19 @@ type Line =
   | drop
   | fallback(site: Spot?)
 
-type Heading = plain | otherwise | when(sector: (Int, Int)?, max_tenths: Int?)
-data Choice { heading: Heading, lines: List<Line> }
-data Part { kind: Text, name: Text, choices: List<Choice> }
+pub type Heading = plain | otherwise | when(sector: (Int, Int)?, max_tenths: Int?)
+pub data Choice { heading: Heading, lines: List<Line> }
+pub data Part { kind: Text, name: Text, choices: List<Choice> }
 
-pub type Draft {
-  pub sites: List<Spot>,
+// A made-up mission, with the places and parts that it may use.
+pub data Draft {
+  sites: List<Spot>,
   points: List<Spot>,
   corridors: List<Part> = [],
   patterns: List<Part> = [],
   approaches: List<Part> = [],
-  pub launch: Spot,
-  pub parcels: Int = 0,
+  launch: Spot,
+  parcels: Int = 0,
   lines: List<Line> = [],
   landing: Spot,
 }
@@ -41,12 +43,6 @@ pub type Draft {
 pub const speeds: List<Int> = [18, 22, 25]
 const bearings: List<Int> = [0, 1, 44, 45, 46, 180, 270, 359, 360]
 const wind_limits: List<Int> = [0, 20, 21, 65, 120]
-
-pub fn between(edit rng: Rng, low: Int, high: Int) -> Int { low + rng.below(high - low + 1) }
-
-pub fn one_in(edit rng: Rng, count: Int) -> Bool { rng.below(count) == 0 }
-
-pub fn pick<T: Copy>(edit rng: Rng, items: [T]) -> T { items[rng.below(items.size)] }
 
 pub fn draw_weather(edit rng: Rng) -> Weather {
   Weather {
@@ -59,7 +55,8 @@ pub fn draw_weather(edit rng: Rng) -> Weather {
   }
 }
 
-pub fn draw_point(edit rng: Rng, spacing: Int) -> Point {
+// Returns a point on a narrow grid, most often level and on the line from south to north.
+pub fn draw_route_point(edit rng: Rng, spacing: Int) -> Point {
   Point {
     east: spacing * pick(edit rng, [-1, 0, 0, 0, 1]),
     north: spacing * between(edit rng, -2, 2),
@@ -70,7 +67,7 @@ pub fn draw_point(edit rng: Rng, spacing: Int) -> Point {
 fn draw_spots(edit rng: Rng, prefix: Str) -> List<Spot> {
   List.filled_by(between(edit rng, 1, 5), at => Spot {
     name: "{prefix}{at}",
-    at: draw_point(edit rng, 1300),
+    at: draw_route_point(edit rng, 1300),
   })
 }
 
@@ -113,7 +110,7 @@ fn draw_part(edit rng: Rng, kind: Str, at: Int, draw_lines: fn(edit Rng) -> List
 }
 
 fn draw_offsets(edit rng: Rng, least: Int) -> List<Line> {
-  List.filled_by(between(edit rng, least, 3), _ => Line.offset(draw_point(edit rng, 130)))
+  List.filled_by(between(edit rng, least, 3), _ => Line.offset(draw_route_point(edit rng, 130)))
 }
 
 fn draw_pass(edit rng: Rng) -> List<Line> {
@@ -167,7 +164,7 @@ pub fn draw_draft(edit rng: Rng) -> Draft {
 pub fn draw_straight_draft(edit rng: Rng) -> Draft {
   var draft = draw_draft(edit rng)
   draft.lines.truncate(rng.below(3))
-  (middle, step) = (draw_point(edit rng, 650), draw_point(edit rng, 650))
+  (middle, step) = (draw_route_point(edit rng, 650), draw_route_point(edit rng, 650))
   for count in -2..=2 {
     at = Point {
       east: middle.east + count * step.east,
@@ -202,7 +199,7 @@ pub fn lights_text(is_lit: Bool) -> Text {
   if is_lit { "lights on" } else { "lights off" }
 }
 
-fn Heading.words(self) -> Text {
+pub fn Heading.words(self) -> Text {
   :when(sector, max_tenths) = self else return if self is :otherwise { "otherwise" } else { "" }
   var words = "when wind"
   if sector is some((first, last)) { words.add(" from {first} to {last}") }
@@ -247,87 +244,4 @@ pub fn Draft.network_file(self) -> Text {
 pub fn Draft.mission_file(self) -> Text {
   launch = "launch {@launch.name} parcels {@parcels}"
   "mission today\n  {launch}\n{block_text(@lines)}  land {@landing.name}\nend\n"
-}
-
-// Flying. Each move carries its own settings, so a block has nothing to put back.
-
-pub type Deed = fly(Spot) | drop | land
-pub data Move { deed: Deed, mode: Mode, named: Spot? = none }  // Only a flight names a fallback.
-pub data Flight { moves: List<Move>, choices: List<Text> }
-pub data NoChoice { part: Text }
-
-fn Heading.suits(self, wind: Weather) -> Bool {
-  :when(sector, max_tenths) = self else return true
-  if max_tenths is some(tenths) and wind.tenths > tenths { return false }
-  (first, last) = sector else return true
-  names_for_wind: List<Int> = if wind.from is 0 | 360 { [0, 360] } else { [wind.from] }
-  names_for_wind.any(from => if first <= last {
-    first <= from <= last
-  } else {
-    from >= first or from <= last
-  })
-}
-
-type Pilot { draft: Draft, wind: Weather, choices: List<Text> = [] }
-
-// Returns a block's moves, and the settings at its end. `origin` is what offsets are measured from.
-fn Pilot.fly(edit self, lines: [Line], outer: Mode, origin: Spot) -> (List<Move>, Mode) {
-  var moves = List<Move>(), mode = outer, offsets = 0, named: Spot? = none
-  for line in lines {
-    first = moves.size
-    match line {
-      :fallback(site) => named = site
-      :speed(speed) => mode.speed = speed
-      :lights(is_lit) => mode.is_lit = is_lit
-      :fly(spot) => moves.push(Move { deed: :fly(spot), mode })
-      :drop => moves.push(Move { deed: :drop, mode })
-      :offset(shift) => {
-        offsets += 1
-        at = Point {
-          east: origin.at.east + shift.east,
-          north: origin.at.north + shift.north,
-          altitude: origin.at.altitude + shift.altitude,
-        }
-
-        moves.push(Move { deed: :fly(Spot { name: "{origin.name}/{offsets}", at }), mode })
-      }
-      :follow(corridor, is_reversed) => {
-        (forward, _) = @fly_part(@draft.corridors[corridor], mode, origin)
-        moves.append(if is_reversed { backward(forward) } else { forward })
-      }
-      :hold(pattern, spot, laps) => {
-        (lap, closing) = @fly_part(@draft.patterns[pattern], mode, spot)
-        for _ in 0..laps {
-          moves.append(lap + [Move { deed: lap[0].deed, mode: closing }])
-        }
-      }
-      :deliver(approach, spot) => moves.append(@fly_part(@draft.approaches[approach], mode, spot).0)
-    }
-
-    for edit move in moves[first..] {
-      if move.deed is :fly(_) { move.named = named }
-    }
-  }
-
-  (moves, mode)
-}
-
-fn Pilot.fly_part(edit self, part: Part, mode: Mode, at: Spot) -> (List<Move>, Mode) {
-  title = "{part.kind} {part.name}"
-  choice = part.choices.first_where(choice => choice.heading.suits(@wind))
-    else fail NoChoice { part: title }
-  if choice.heading is not :plain { @choices.push_unique("{title}: {choice.heading.words()}") }
-  @fly(choice.lines, mode, Spot { ..at, name: "{at.name}/{part.name}" })
-}
-
-// The leg that joins the corridor still comes first, and the other stretches come in reverse.
-fn backward(moves: [Move]) -> List<Move> {
-  modes = [moves[0].mode] + moves[1..].map(move => move.mode).reversed()
-  List.filled_by(moves.size, at => Move { deed: moves[moves.size - 1 - at].deed, mode: modes[at] })
-}
-
-pub fn Draft.flight(self, defaults: Mode, wind: Weather) -> Flight {
-  var pilot = Pilot { draft: self, wind }
-  (moves, mode) = pilot.fly(@lines + [Line.fly(@landing)], defaults, @launch)
-  Flight { moves: moves + [Move { deed: :land, mode }], choices: pilot.choices }
 }
