@@ -1,6 +1,9 @@
 // These tests run the real main on a simulated machine.
 import server/scenarios { CommandResult, run_command, start_command, write_file }
-import ./test_support/samples { sample_aircraft_file }
+import ./test_support/command { mistaken, refused }
+import ./test_support/samples {
+  example_aircraft, example_mission, example_network, hop, sample_aircraft_file, zone_lines,
+}
 
 const network = """
   site base 0 0 1500
@@ -34,14 +37,6 @@ fn run_steps(steps: Str, wind: Str = "0/0") -> CommandResult {
 // Gives later runs the sample aircraft with one change.
 fn change_aircraft(original: Str, replacement: Str) {
   write_file("aircraft", sample_aircraft_file.replace(original, replacement))
-}
-
-fn refused(message: Str) -> CommandResult {
-  CommandResult { exit_code: 1, stderr: "waypoints: refused: {message}\n" }
-}
-
-fn mistaken(message: Str) -> CommandResult {
-  CommandResult { exit_code: 2, stderr: "waypoints: {message}\n" }
 }
 
 test "writes the shortened list, with its reserves and fallbacks" with scenarios {
@@ -221,9 +216,6 @@ test "a list that can't be written exits with 3" with scenarios {
   })
 }
 
-const example_aircraft: [u8] = embed "../examples/aircraft.txt"
-const example_network: [u8] = embed "../examples/network.txt"
-const example_mission: [u8] = embed "../examples/nyanza.txt"
 const example_list: [u8] = embed "../examples/nyanza.list"
 
 fn run_example(files: [List<u8>], wind: Str) -> CommandResult {
@@ -320,34 +312,6 @@ test "a speed that's overridden before it's used is just removed" with scenarios
   })
 }
 
-// A rectangular zone, from its south-west corner to its north-east one.
-fn zone_lines(header: Str, from: (Int, Int), to: (Int, Int)) -> Text {
-  corners = [from, (to.0, from.1), to, (from.0, to.1)].map(at => "corner {at.0} {at.1};")
-  "zone {header};{corners.join("")}end"
-}
-
-const valleys =
-  "site base 0 0 1500;site field 0 22400 1500;point top_a 0 2800 2001;point top_b 0 19600 2001"
-
-const crossing = "mission m;launch base parcels 0;fly top_a;fly top_b;land field;end"
-const hop = "site base 0 0 1800;mission m;launch base parcels 0;land base;end"
-
-test "a launch or a leg in a zone is refused, naming the first that was defined" with scenarios {
-  peaks = [
-    zone_lines("low_hill below 2000", (-500, 5000), (500, 6000)),
-    zone_lines("far_peak below 2001", (0, 15_000), (500, 16_000)),
-    zone_lines("near_peak below 2400", (-500, 8000), (500, 9000)),
-  ]
-
-  airport = "zone airport;corner -300 100;corner 600 -200;corner 500 900;end"
-  with_tool(() => {
-    expect run_with_example_aircraft("{valleys};{peaks.join(";")};{crossing}", "000/0")
-      == refused("entry 3 (fly top_b): the leg enters zone far_peak")
-    expect run_with_example_aircraft("{airport};{hop}", "000/0")
-      == refused("the launch is inside zone airport")
-  })
-}
-
 // Like `run_with_example_aircraft`, with a file of zones after the mission's.
 fn run_with_zones(lines: Str, zones: Str, wind: Str) -> CommandResult {
   write_file("aircraft", example_aircraft)
@@ -368,104 +332,6 @@ test "a zone's control characters are never printed" with scenarios {
   with_tool(() => {
     expect run_with_zones(hop, zone_lines("x\u{1b}[2J", (0, 0), (1, 1)), "000/0")
       == mistaken("zones.txt:1: {hidden_in_word(2, "U+001B")}")
-  })
-}
-
-test "a site is passed over if a diversion from the middle of the leg would enter a zone"
-    with scenarios {
-  expected = """
-    Mission m, wind from 270 at 6.5 m/s
-    Entries: 4 of 30 (0 removed)
-    Required reserve: 150 Wh
-    Zones avoided: 1
-
-    #  Entry        East  North   Alt   Time  Reserve  Fallback  Reserve there
-    1  launch base     0      0  1800   0:00    888.0
-    2  fly clinic      0  14000  1800   8:35    816.6  base              737.2
-    3  fly base        0      0  1800  17:09    745.2  base              737.2
-    4  land            0      0  1800  17:09    737.2
-
-    """
-  places = "site base 0 0 1800;site field 8400 5600 1800;point clinic 0 14000 1800"
-  mission = "{places};mission m;launch base parcels 0;fly clinic"
-  mast = "zone mast;corner 3000 6000;corner 3000 6100;corner 3100 6000;end"
-  with_tool(() => {
-    expect run_with_zones("{mission};land base;end", mast, "270/6.5")
-      == CommandResult { stdout: expected }
-
-    write_file("aircraft", example_aircraft.replace("battery 900", "battery 300"))
-    write_file("m", "{mast};{mission};land field;end".replace(";", "\n"))
-    expect run_command("--aircraft aircraft --wind 000/0 m") == refused(
-      "entry 2 (fly clinic): no fallback is clear and in reach; field is cut off by zone mast"
-    )
-  })
-}
-
-test "a site in a zone is no fallback, and a leg may pass just under a zone" with scenarios {
-  expected = """
-    Mission m, wind from 000 at 0.0 m/s
-    Entries: 5 of 30 (0 removed)
-    Required reserve: 150 Wh
-    Zones avoided: 2
-
-    #  Entry              East  North   Alt  Time  Reserve  Fallback  Reserve there
-    1  launch base           0      0  1800  0:00    888.0
-    2  fly clinic/pass/1     0   5600  1830  3:20    855.3  base              817.3
-    3  drop                  0   5600  1830  3:20    855.3
-    4  fly base              0      0  1800  6:40    827.5  base              819.5
-    5  land                  0      0  1800  6:40    819.5
-
-    """
-  lines = [
-    "site base 0 0 1800;site school 0 6000 1800;point clinic 0 5600 1800",
-    "approach pass;offset 0 0 30;drop;end",
-    zone_lines("control above 1831", (-9000, -9000), (9000, 9000)),
-    zone_lines("market", (-100, 5900), (100, 6100)),
-    "mission m;launch base parcels 1;deliver pass at clinic;land base;end",
-  ]
-
-  with_tool(() => {
-    expect run_with_example_aircraft(lines.join(";"), "000/0") == CommandResult { stdout: expected }
-  })
-}
-
-fn ridge() -> Text {
-  zone_lines("ridge below 1950", (-5000, 11_000), (5000, 11_400))
-}
-
-test "a leg that clears a ridge is refused if no diversion does" with scenarios {
-  with_tool(() => {
-    expect run_with_example_aircraft("{valleys};{ridge()};{crossing}", "000/0") == refused(
-      "entry 3 (fly top_b): no fallback is clear and in reach; field is cut off by zone ridge"
-    )
-  })
-}
-
-test "a point on a crest stays, so that each side has its own fallback" with scenarios {
-  expected = """
-    Mission m, wind from 000 at 0.0 m/s
-    Entries: 6 of 30 (2 removed)
-    Required reserve: 150 Wh
-    Zones avoided: 1
-
-    #  Entry        East  North   Alt   Time  Reserve  Fallback  Reserve there
-    1  launch base     0      0  1500   0:00    888.0
-    2  fly top_a       0   2800  2001   1:40    834.0  base              812.1
-    3  fly crest       0  11200  2001   6:40    792.3  base              728.8
-    4  fly top_b       0  19600  2001  11:40    750.6  field             728.8
-    5  fly field       0  22400  1500  13:20    736.8  field             728.8
-    6  land            0  22400  1500  13:20    728.8
-
-    """
-  points = "point early 0 5600 2001;point crest 0 11200 2001;point late 0 16800 2001"
-  mission = crossing.replace("fly top_b", "fly early;fly crest;fly late;fly top_b")
-  lines = "{valleys};{points};{ridge()};{mission}"
-  with_tool(() => {
-    expect run_with_example_aircraft(lines, "000/0") == CommandResult { stdout: expected }
-
-    write_file("aircraft", example_aircraft.replace("entries 30", "entries 5"))
-    expect run_command("--aircraft aircraft --wind 000/0 m")
-      == refused("the shortened list has 6 entries, and the aircraft accepts 5")
   })
 }
 

@@ -1,3 +1,5 @@
+import ./test_support/samples { example_aircraft, example_network }
+
 // Every line ending that Unicode has. Which of the unusual ones begin a line depends on the editor.
 table Ending | text: Str  | is_usual: Bool {
   lf         | "\n"       | true
@@ -71,9 +73,6 @@ test "every word before a comment is read whole, or the line is a mistake" (keys
   may_be_cut_short = keys.last() is some(:digit) and not has_comment
   expect words_in(text) == if may_be_cut_short { none } else { expected }
 }
-
-const example_aircraft: [u8] = embed "../examples/aircraft.txt"
-const example_network: [u8] = embed "../examples/network.txt"
 
 test "wherever a file is cut short, no number is read with digits missing" {
   text = each(example_aircraft, example_network).utf8_lossy().replace("\n", each("\n", "\r\n"))

@@ -46,3 +46,16 @@ pub const sample_aircraft_file = """
   default speed 25
   default lights off
   """
+
+pub const example_aircraft: [u8] = embed "../../examples/aircraft.txt"
+pub const example_network: [u8] = embed "../../examples/network.txt"
+pub const example_mission: [u8] = embed "../../examples/nyanza.txt"
+
+// The shortest whole mission. Its lines, like those below, are separated by semicolons.
+pub const hop = "site base 0 0 1800;mission m;launch base parcels 0;land base;end"
+
+// The lines that define a `block`.
+pub fn zone_lines(header: Str, from: (Int, Int), to: (Int, Int)) -> Text {
+  corners = [from, (to.0, from.1), to, (from.0, to.1)].map(at => "corner {at.0} {at.1};")
+  "zone {header};{corners.join("")}end"
+}
