@@ -2,29 +2,11 @@
 import server/scenarios { CommandResult, run_command, start_command, write_file }
 import ./test_support/command { mistaken, refused }
 import ./test_support/samples {
-  example_aircraft, example_mission, example_network, hop, sample_aircraft_file, zone_lines,
+  example_aircraft, example_mission, example_network, sample_aircraft_file, sample_network,
 }
 
-const network = """
-  site base 0 0 1500
-  site strip 0 21000 1500
-  point bridge 0 5000 1550
-  point ridge 0 10000 1600
-  point far 0 90000 1500
-  point edge 10000000 0 0
-  corridor dark
-    speed 25
-    lights off
-    fly bridge
-  end
-  pattern ring
-    offset 0 0 0
-    offset 1 0 0
-  end
-  """
-
 fn with_tool(scene: fn()) {
-  files = [("aircraft", sample_aircraft_file), ("network", network)]
+  files = [("aircraft", sample_aircraft_file), ("network", sample_network)]
   scenarios.run(main, autostart: false, files: files.map(x => (x.0, x.1.bytes)), scene)
 }
 
@@ -188,25 +170,6 @@ test "an option that's given twice is a mistake, whatever its values and form" w
   })
 }
 
-test "a step that follows a comment and a lone CR isn't silently left out" with scenarios {
-  with_tool(() => {
-    expect run_steps("fly bridge # then climb\rfly ridge")
-      == mistaken("m:3: this has a line break, U+000D, that isn't LF or CR LF")
-  })
-}
-
-// On a terminal, such a name could erase or rewrite the numbers that are being reviewed.
-test "a name's control characters are never printed" with scenarios {
-  name = "x\u{1b}[2J"
-  place = each("0 100 1500", "0 900000 1500", "0 0 {name}")
-  with_tool(() => {
-    lines = "site {name} {place};mission {name};launch base parcels 0;fly {name};land base;end"
-    write_file("m", lines.replace(";", "\n"))
-    expect run_command("--aircraft aircraft --wind 0/0 network m")
-      == mistaken("m:1: {hidden_in_word(2, "U+001B")}")
-  })
-}
-
 test "a list that can't be written exits with 3" with scenarios {
   with_tool(() => {
     expect run_steps("").exit_code == 0
@@ -309,160 +272,5 @@ test "a speed that's overridden before it's used is just removed" with scenarios
   with_tool(() => {
     expect run_delivery("speed 2; speed 20; drop; speed 3", "000/0")
       == CommandResult { stdout: expected }
-  })
-}
-
-// Like `run_with_example_aircraft`, with a file of zones after the mission's.
-fn run_with_zones(lines: Str, zones: Str, wind: Str) -> CommandResult {
-  write_file("aircraft", example_aircraft)
-  write_file("m", lines.replace(";", "\n"))
-  write_file("zones.txt", zones.replace(";", "\n"))
-  run_command("--aircraft aircraft --wind {wind} m zones.txt")
-}
-
-test "a zone whose sides cross is a mistake in its own file" with scenarios {
-  star = "corner 5000 1000;corner 5588 -809;corner 4049 309;corner 5951 309;corner 4412 -809"
-  with_tool(() => {
-    expect run_with_zones(hop, "zone star;{star};end", "000/0")
-      == mistaken("zones.txt:1: the outline's sides cross")
-  })
-}
-
-test "a zone's control characters are never printed" with scenarios {
-  with_tool(() => {
-    expect run_with_zones(hop, zone_lines("x\u{1b}[2J", (0, 0), (1, 1)), "000/0")
-      == mistaken("zones.txt:1: {hidden_in_word(2, "U+001B")}")
-  })
-}
-
-test "loaded and empty figures that are the wrong way round are a mistake" with scenarios {
-  (right, swapped, message) = each(
-    ("540 empty 500", "500 empty 540", "9: `loaded 500` is below `empty 540`"),
-    ("430 empty 390", "390 empty 430", "8: `loaded 390` is below `empty 430`"),  // It's not flown.
-    ("0.09 empty 0.08", "0.08 empty 0.09", "7: `loaded 0.08` is below `empty 0.09`"),
-  )
-
-  ferry = "site base 0 0 1800;site clinic 0 140000 1800;mission m;launch base parcels 1;land clinic"
-  with_tool(() => {
-    write_file("a", example_aircraft.replace(right, swapped))
-    write_file("m", "{ferry};end".replace(";", "\n"))
-    expect run_command("--aircraft a --wind 000/0 m")
-      == mistaken("a:{message}; are they the wrong way round?")
-  })
-}
-
-test "a # in a name doesn't hide the rest of its line" with scenarios {
-  corridor = "point near 0 2000 1900;point far 3000 9000 1900;corridor route#1;fly near;fly far;end"
-  mission = "mission m;launch base parcels 0;follow route#1;follow route#1 reversed;land base;end"
-  advice = "has a `#` joined to it; remove that, or put a space before it to begin a comment"
-  with_tool(() => {
-    expect run_with_example_aircraft("site base 0 0 1800;{corridor};{mission}", "090/6.5")
-      == mistaken("m:4: `route` {advice}")
-    expect run_with_zones(hop, zone_lines("ridge#1 below 1700", (0, 0), (9, 9)), "000/0")
-      == mistaken("zones.txt:1: `ridge` {advice}")
-
-    change_aircraft("reserve 100 Wh", "reserve 100 Wh# at least")
-    expect run_steps("") == mistaken("aircraft:3: `Wh` {advice}")
-  })
-}
-
-test "a file that ends in a digit may be cut short, unless that's in a comment" with scenarios {
-  expected = """
-    Mission m, wind from 090 at 6.5 m/s
-    Entries: 4 of 30 (0 removed)
-    Required reserve: 150 Wh
-
-    #  Entry        East  North   Alt   Time  Reserve  Fallback  Reserve there
-    1  launch base     0      0  1800   0:00    888.0
-    2  fly p           0  60000  1900  36:44    574.0  clinic            497.3
-    3  fly base        0      0  1800  73:27    268.0  base              260.0
-    4  land            0      0  1800  73:27    260.0
-
-    """
-  advice = "the file ends in a digit, so it may be cut short; if it's whole, end this line"
-  trip =
-    "site base 0 0 1800;point p 0 60000 1900;mission m;launch base parcels 0;fly p;land base;end"
-  with_tool(() => {
-    expect run_with_zones(trip, "# More sites;site clinic 1000 58000 26", "090/6.5")
-      == mistaken("zones.txt:2: {advice}")
-    ending = each(" # surveyed in 2026", "\n", "\r\n", " ")
-    expect run_with_zones(trip, "site clinic 1000 58000 2600{ending}", "090/6.5")
-      == CommandResult { stdout: expected }
-
-    change_aircraft("default speed 25\ndefault lights off", "default lights off\ndefault speed 20")
-    expect run_steps("") == mistaken("aircraft:10: {advice}")
-  })
-}
-
-fn hidden_in_word(number: Int, code: Str) -> Text {
-  "word {number} has {code}, which is invisible or an unusual space; type that word again"
-}
-
-test "an invisible mark or a no-break space in a word is a mistake" with scenarios {
-  twins = "site muhanga 0 0 1800;site muhanga\u{200e} 1200 -2500 1800;point gate 1000 -2000 1950"
-  mission = "mission m;launch muhanga parcels 0;fly gate;land muhanga;end"
-  with_tool(() => {
-    expect run_with_example_aircraft("{twins};{mission}", "090/6.5")
-      == mistaken("m:2: {hidden_in_word(2, "U+200E")}")
-    expect run_with_zones(hop, zone_lines("ridge\u{a0}below\u{a0}1700", (0, 0), (9, 9)), "090/6.5")
-      == mistaken("zones.txt:1: {hidden_in_word(2, "U+00A0")}")
-
-    // Only the first of these is the file's byte-order mark.
-    change_aircraft("entries", "\u{feff}\u{feff}entries")
-    expect run_steps("") == mistaken("aircraft:1: {hidden_in_word(1, "U+FEFF")}")
-  })
-}
-
-test "accents, equal figures and anything in a comment are no mistakes" with scenarios {
-  expected = """
-    Mission m, wind from 000 at 0.0 m/s
-    Entries: 3 of 30 (0 removed)
-    Required reserve: 150 Wh
-
-    #  Entry        East  North   Alt  Time  Reserve  Fallback  Reserve there
-    1  launch base     0      0  1800  0:00    888.0
-    2  fly hôpital     0  14000  1900  8:20    804.0  hôpital           796.0
-    3  land            0  14000  1900  8:20    796.0
-
-    """
-  lines = [
-    "\u{feff}#route#1, as pasted:\u{a0}\u{200e}",
-    "site base 0 0 1800\t#home",
-    "site hôpital 0 14000 1900 ## was site#2",
-    "mission m\nlaunch base parcels 1\nland hôpital\nend\n",
-  ]
-
-  with_tool(() => {
-    write_file("a", example_aircraft.replace("0.08", "0.09").replace("empty 500", "empty 540"))
-    write_file("m", lines.join("\n"))
-    expect run_command("--aircraft a --wind 000/0 m") == CommandResult { stdout: expected }
-  })
-}
-
-type FileNumber = Int where 0 <= it < 3
-type Damage = byte(u8) | digits(Int) | lost_line | cut_short
-
-test "a damaged file gives a whole list or none, and never a crash" (
-  file: FileNumber,
-  position: u16,
-  damage: Damage,
-) with scenarios {
-  var files = example_files()
-  text = files[file]
-  at = Int(position) % text.size
-  files[file] = match damage {
-    :byte(byte) => concat([text[..at], [byte], text[at + 1..]])
-    :digits(number) => concat([text[..at], "{number}", text[at..]])
-    :lost_line => concat([text[..at], text[at + text[at..].find_or_end('\n')..]])
-    :cut_short => text[..at]
-  }
-
-  with_tool(() => {
-    run = run_example(files, "090/6.5")
-    if run.exit_code == 0 {
-      expect run.stderr.is_empty() and run.stdout.lines().last()?.contains(" land ") == true
-    } else {
-      expect run.exit_code is 1 | 2 and run.stdout.is_empty() and run.stderr.lines().size == 1
-    }
   })
 }

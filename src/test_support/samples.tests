@@ -2,6 +2,7 @@
 import /src/aircraft { Aircraft, Climb, Power, watt_hour }
 import /src/route { FallbackChoice, Place, Position, Settings }
 import /src/zone { Corner, Heights, Zone }
+import ./command { File, file }
 
 // The numbers are round. In still air at 25 m/s, a kilometre costs 5 Wh loaded and 4 Wh empty.
 pub fn sample_aircraft() -> Aircraft {
@@ -46,6 +47,32 @@ pub const sample_aircraft_file = """
   default speed 25
   default lights off
   """
+
+pub const sample_network = """
+  site base 0 0 1500
+  site strip 0 21000 1500
+  point bridge 0 5000 1550
+  point ridge 0 10000 1600
+  point far 0 90000 1500
+  point edge 10000000 0 0
+  corridor dark
+    speed 25
+    lights off
+    fly bridge
+  end
+  pattern ring
+    offset 0 0 0
+    offset 1 0 0
+  end
+  """
+
+// The sample network, and a mission from its base to its strip.
+pub fn to_strip(steps: Str) -> List<File> {
+  [
+    file("network", sample_network),
+    file("m", "mission m;launch base parcels 1;{steps};land strip;end"),
+  ]
+}
 
 pub const example_aircraft: [u8] = embed "../../examples/aircraft.txt"
 pub const example_network: [u8] = embed "../../examples/network.txt"
