@@ -91,7 +91,7 @@ test "the example can come home from its valley, and then go back to automatic" 
       land muhanga
     end
     """
-  files = [File { name: "network", contents: example_network }, file("m", mission)]
+  files = [file("network", example_network), file("m", mission)]
   expect run(example_aircraft, "090/6.5", files) == listed(expected)
 }
 

@@ -5,9 +5,7 @@ import /src/main
 pub data File { name: Text, contents: List<u8> }
 
 // The lines may be separated by semicolons, to keep each case short.
-pub fn file(name: Str, lines: Str) -> File {
-  File { name, contents: lines.replace(";", "\n").bytes }
-}
+pub fn file(name: Str, lines: [u8]) -> File { File { name, contents: lines.replace(";", "\n") } }
 
 // Runs `waypoints --aircraft aircraft --wind WIND FILE...`. Each run has a new machine, so the
 // command sees only what's passed here.
