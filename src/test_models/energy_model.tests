@@ -1,7 +1,7 @@
 // Flies generated missions by a plain model in floats, and holds the printed list against it. The
 // model shares no code with the program.
-import server/scenarios { run_command, write_file }
-import /src/main
+import server/scenarios
+import /src/test_support/command { file, run }
 import /src/test_support/samples { sample_aircraft_file }
 
 type Kilometres = Int where -12 <= it <= 12
@@ -136,16 +136,14 @@ test "a mission is refused just when it's unsafe, and its list is safe to fly" (
   wind: Weather,
 ) with scenarios {
   sites = [base] + strips
-  scenarios.run(main.main, autostart: false, () => {
-    write_file("a", sample_aircraft_file.replace("entries 20", "entries 100000"))
-    write_file("m", mission_text(sites, visits))
-    run = run_command("--aircraft a --wind {wind.from}/{wind.speed} m")
-    if run.exit_code == 0 {
-      expect worst_reserve(sites, visits, wind) >= 100.0 - noise
-      expect_safe_list(run.stdout, sites, visits, wind)
-    } else {
-      expect worst_reserve(sites, visits, wind) < 100.0 + slack
-      expect run.exit_code == 1 and run.stdout.is_empty() and run.stderr.contains("no fallback")
-    }
-  })
+  aircraft = sample_aircraft_file.replace("entries 20", "entries 100000")
+  outcome = run(aircraft, "{wind.from}/{wind.speed}", [file("m", mission_text(sites, visits))])
+  if outcome.exit_code == 0 {
+    expect worst_reserve(sites, visits, wind) >= 100.0 - noise
+    expect_safe_list(outcome.stdout, sites, visits, wind)
+  } else {
+    expect worst_reserve(sites, visits, wind) < 100.0 + slack
+    expect outcome.exit_code == 1 and outcome.stdout.is_empty()
+    expect outcome.stderr.contains("no fallback")
+  }
 }

@@ -2,9 +2,9 @@
 // It's written from README.md, and shares no code with the program. It rounds as README.md says, so
 // it needs no tolerance. energy_model.tests checks that the rounding does no harm.
 import random { Rng }
-import server/scenarios { run_command, write_file }
-import /src/main
+import server/scenarios
 import /src/test_support/chance { between, one_in, pick }
+import /src/test_support/command { file, run }
 import /src/test_support/random_missions {
   Draft, Mode, Point, Spot, Weather, draw_draft, draw_route_point, draw_straight_draft,
   draw_weather, lights_text, speeds, tenths_text,
@@ -321,7 +321,7 @@ fn rows_of(case: Case, entries: [Entry]) -> List<Text> {
 }
 
 // The output's lines, with one space between words.
-fn expected_review(case: Case) -> List<Text> {
+fn expected_output(case: Case) -> List<Text> {
   (draft, craft, wind) = (case.draft, case.craft, case.wind)
   weather = "wind from {wind.from.zero_pad(3)} at {tenths_text(wind.tenths)} m/s"
   flight = written_flight(draft, craft.defaults, wind) catch e {
@@ -370,54 +370,58 @@ fn draw_case_with_zones(edit rng: Rng) -> Case {
   case
 }
 
+fn draw_case_with_fallbacks(edit rng: Rng) -> Case {
+  var case = draw_case_with_zones(edit rng)
+  case.draft.add_fallbacks(edit rng)
+  case
+}
+
 // Runs a case, checks all that it prints, and returns its standard error.
-fn run_case(edit rng: Rng, case: Case) -> Text {
-  write_file("a", case.craft.file(edit rng))
-  write_file("network", case.draft.network_file())
-  write_file("m", case.draft.mission_file() + case.zones.map(zone => zone.text()).join(""))
-  run = run_command(
-    "--aircraft a --wind {case.wind.from}/{tenths_text(case.wind.tenths)} network m"
-  )
-  expected = expected_review(case) catch refused {
-    expect run.stderr == "waypoints: refused: {refused.message}\n"
-    expect run.exit_code == 1 and run.stdout.is_empty()
-    return run.stderr
+fn check_case(edit rng: Rng, case: Case) -> Text {
+  files = [
+    file("network", case.draft.network_file()),
+    file("m", case.draft.mission_file() + case.zones.map(zone => zone.text()).join("")),
+  ]
+
+  outcome =
+    run(case.craft.file(edit rng), "{case.wind.from}/{tenths_text(case.wind.tenths)}", files)
+  expected = expected_output(case) catch refused {
+    expect outcome.stderr == "waypoints: refused: {refused.message}\n"
+    expect outcome.exit_code == 1 and outcome.stdout.is_empty()
+    return outcome.stderr
   }
 
-  expect run.stderr == "" and run.exit_code == 0
-  expect without_layout(run.stdout) == expected
-  run.stderr
+  expect outcome.stderr == "" and outcome.exit_code == 0
+  expect without_layout(outcome.stdout) == expected
+  outcome.stderr
 }
 
-test "the list is the mission as written, or the refusal is its first problem" (seed: u64)
-    with scenarios {
-  var rng = random.new(seed)
-  var case = if each(false, true) { draw_case_with_zones(edit rng) } else { draw_case(edit rng) }
-  if each(false, true) { case.draft.add_fallbacks(edit rng) }
-  scenarios.run(main.main, autostart: false, () => { _ = run_case(edit rng, case) })
-}
+// `error` is what the command printed on standard error.
+data Trial { case: Case, error: Text }
 
-test "the cases are mostly accepted, and reach each kind of refusal" with scenarios {
-  set_time_limit(120s)
+// The seed is fixed, so that a test can count on what its cases reach.
+fn check_cases(count: Int, draw: fn(edit Rng) -> Case) -> List<Trial> {
   var rng = random.new(1)
-  scenarios.run(main.main, autostart: false, () => {
-    errors = List.filled_by(1000, _ => {
-      case = draw_case(edit rng)
-      run_case(edit rng, case)
-    })
-
-    expect errors.count(error => error.is_empty()) > 500
-    for reason in [
-      "no choice", "accepts", "the launch", "no row", "as fast as", "no fallback", "this ends",
-    ] {
-      expect errors.any(error => error.contains(reason))
-    }
-
-    for action in ["drop", "land"] {
-      expect errors.any(error => error.contains("({action}): the energy table"))
-      expect errors.any(error => error.contains("({action}): the wind"))
-    }
+  List.filled_by(count, _ => {
+    case = draw(edit rng)
+    Trial { error: check_case(edit rng, case), case }
   })
+}
+
+// Expects that no mission that's safe as written was refused, but for its length. Returns each of
+// those missions with its moves.
+fn check_safe_missions(trials: [Trial]) -> List<(Case, List<Move>)> {
+  var safe = List<(Case, List<Move>)>()
+  for trial in trials {
+    case = trial.case
+    flight = written_flight(case.draft, case.craft.defaults, case.wind) catch _ { continue }
+    moves = straightened(case.draft.launch.at, flight.moves, (_, _, _, _) => true)
+    if not case.is_safe(moves) { continue }
+    expect trial.error.is_empty() or trial.error.contains("the aircraft accepts")
+    safe.push((case, moves))
+  }
+
+  safe
 }
 
 // Whether the moves keep every rule but the list's length.
@@ -426,64 +430,73 @@ fn Case.is_safe(self, moves: [Move]) -> Bool {
   true
 }
 
+// The moves as they'd be if no point stayed for a clear fallback's sake.
+fn Case.shortest(self, moves: [Move]) -> List<Move> {
+  straightened(@draft.launch.at, moves, (_, _, _, _) => false)
+}
+
+fn count_named(moves: [Move]) -> Int { moves.count(move => move.named is not none) }
+
+test "the list is the mission as written, or the refusal is its first problem" (seed: u64)
+    with scenarios {
+  var rng = random.new(seed)
+  var case = if each(false, true) { draw_case_with_zones(edit rng) } else { draw_case(edit rng) }
+  if each(false, true) { case.draft.add_fallbacks(edit rng) }
+  _ = check_case(edit rng, case)
+}
+
+test "the cases are mostly accepted, and reach each kind of refusal" with scenarios {
+  set_time_limit(120s)
+  errors = check_cases(1000, draw_case).map(trial => trial.error)
+  expect errors.count(error => error.is_empty()) > 500
+  for reason in [
+    "no choice", "accepts", "the launch", "no row", "as fast as", "no fallback", "this ends",
+  ] {
+    expect errors.any(error => error.contains(reason))
+  }
+
+  for action in ["drop", "land"] {
+    expect errors.any(error => error.contains("({action}): the energy table"))
+    expect errors.any(error => error.contains("({action}): the wind"))
+  }
+}
+
 test "with zones, a mission that's safe as written is refused only for its length" with scenarios {
   set_time_limit(120s)
-  var rng = random.new(1), errors = List<Text>(), saved_by_a_point = 0
-  scenarios.run(main.main, autostart: false, () => {
-    for _ in 0..1500 {
-      case = draw_case_with_zones(edit rng)
-      error = run_case(edit rng, case)
-      errors.push(error)
-      flight = written_flight(case.draft, case.craft.defaults, case.wind) catch _ { continue }
-      if case.is_safe(flight.moves) {
-        expect error.is_empty() or error.contains("the aircraft accepts")
-        shortest = straightened(case.draft.launch.at, flight.moves, (_, _, _, _) => false)
-        if not case.is_safe(shortest) { saved_by_a_point += 1 }
-      }
-    }
-  })
+  trials = check_cases(1500, draw_case_with_zones)
+  safe = check_safe_missions(trials)
 
   // The cases have to reach what's being tested.
+  saved_by_a_point = safe.count(((case, moves)) => not case.is_safe(case.shortest(moves)))
   expect saved_by_a_point >= 5
-  expect errors.count(error => error.is_empty()) > 300
+  expect trials.count(trial => trial.error.is_empty()) > 300
   for reason in [
     "the launch is inside",
     "the leg enters",
     "is cut off",
     "no fallback is in reach",
   ] {
-    expect errors.any(error => error.contains(reason))
+    expect trials.any(trial => trial.error.contains(reason))
   }
 }
 
 test "with named fallbacks too, a mission that's safe as written is refused only for its length"
     with scenarios {
   set_time_limit(120s)
-  var rng = random.new(1), errors = List<Text>(), joined = 0, split = 0
-  scenarios.run(main.main, autostart: false, () => {
-    for _ in 0..1000 {
-      var case = draw_case_with_zones(edit rng)
-      case.draft.add_fallbacks(edit rng)
-      error = run_case(edit rng, case)
-      errors.push(error)
-      flight = written_flight(case.draft, case.craft.defaults, case.wind) catch _ { continue }
-      pad = case.draft.launch.at
-      legs = straightened(pad, flight.moves, (_, _, _, _) => true)
-      if not case.is_safe(legs) { continue }
-      expect error.is_empty() or error.contains("the aircraft accepts")
-
-      shortest = straightened(pad, legs, (_, _, _, _) => false)
-      unnamed = legs.map(move => Move { ..move, named: none })
-      if count_named(shortest) < count_named(legs) { joined += 1 }
-      if straightened(pad, unnamed, (_, _, _, _) => false).size < shortest.size { split += 1 }
-    }
-  })
+  trials = check_cases(1000, draw_case_with_fallbacks)
+  safe = check_safe_missions(trials)
 
   // The cases have to reach what's being tested.
+  joined = safe.count(((case, moves)) => count_named(case.shortest(moves)) < count_named(moves))
+  split = safe.count(((case, moves)) => {
+    unnamed = moves.map(move => Move { ..move, named: none })
+    case.shortest(unnamed).size < case.shortest(moves).size
+  })
+
   expect joined >= 50 and split >= 50
   for ending in ["Wh reserve", "is cut off by zone"] {
-    expect errors.any(error => error.contains("the named fallback") and error.contains(ending))
+    expect trials.any(
+      trial => trial.error.contains("the named fallback") and trial.error.contains(ending)
+    )
   }
 }
-
-fn count_named(moves: [Move]) -> Int { moves.count(move => move.named is not none) }
