@@ -2,6 +2,7 @@
 # Tests that the built program, $PROGRAM, refuses a closed corridor promptly. It runs in an empty
 # folder.
 set -eu
+. "$(dirname "$0")/helpers.sh"
 
 cat > aircraft <<END
 entries 30
@@ -24,21 +25,8 @@ mission m
 end
 END
 
-# Runs awk statements, which can write rectangular zones.
-write() {
-  awk 'function zone(header, east, north, width, height) {
-    print "zone", header
-    print "corner", east, north
-    print "corner", east + width, north
-    print "corner", east + width, north + height
-    print "corner", east, north + height
-    print "end"
-  }
-  BEGIN { '"$1"' }'
-}
-
 # Five hundred sites, and a straight corridor with a point every 100 m.
-write '
+generate '
   print "site base 0 0 1800"
   for (n = 0; n < 499; n++) print "site s" n, n % 25 * 6000 - 75000, int(n / 25) * 8000 - 78000, 1800
   for (y = 1000; y <= 41000; y += 100) print "point p" y, 0, y, 2000
@@ -49,8 +37,8 @@ write '
 # Writes 102,400 zones to the files $1_west and $1_east. $2 gives the top of the one at x and y.
 terrain() {
   cells='for (y = -80000; y < 80000; y += 500) zone("t" x "_" y " below " ('"$2"'), x, y, 500, 500)'
-  write "for (x = -80000; x < 0; x += 500) $cells" > "$1_west"
-  write "for (x = 0; x < 80000; x += 500) $cells" > "$1_east"
+  generate "for (x = -80000; x < 0; x += 500) $cells" > "$1_west"
+  generate "for (x = 0; x < 80000; x += 500) $cells" > "$1_east"
 }
 
 # Nothing on the plain is in the way. Outside the corridor's valley, each site has a hill in the way.
@@ -58,23 +46,19 @@ terrain plain 1700
 terrain hills 'x * x <= 1000000 ? 1700 : 1850 + (x / 500 * 37 + y / 500 * 91 + 40000) % 400'
 
 # The corridor runs through the first two closures. It passes over the others, but no diversion does.
-write 'zone("closure", -15000, 10000, 30000, 30000)' > across
-write 'for (y = 10000; y < 40000; y += 100) zone("strip" y, -150, y, 300, 100)' > strips
-write 'zone("floor below 1999", -15000, 10000, 30000, 30000)' > floor
-write 'for (x = -15000; x <= 0; x += 15000) zone("half" x " below 1999", x, 10000, 15000, 30000)' > halves
+generate 'zone("closure", -15000, 10000, 30000, 30000)' > across
+generate 'for (y = 10000; y < 40000; y += 100) zone("strip" y, -150, y, 300, 100)' > strips
+generate 'zone("floor below 1999", -15000, 10000, 30000, 30000)' > floor
+generate 'for (x = -15000; x <= 0; x += 15000) zone("half" x " below 1999", x, 10000, 15000, 30000)' > halves
 
 # $1 is a pattern for the refusal, and the rest are files of zones. Each takes about a second, and
-# the limit leaves room for a slow machine.
+# the limit leaves room for a slow machine. Running out of time gives exit code 124.
 expect_refusal() {
   expected=$1
   shift
-  code=0
-  timeout 20 "$PROGRAM" --aircraft aircraft --wind 090/6.5 network "$@" mission > out 2> err ||
-    code=$?
-  if [ "$code" != 1 ] || [ -s out ] || ! grep -qx "waypoints: refused: $expected" err; then
-    echo "$*: expected '$expected' within 20 s, but got exit code $code: $(cat err)"
-    exit 1
-  fi
+  expect_exit 1 timeout 20 "$PROGRAM" --aircraft aircraft --wind 090/6.5 network "$@" mission
+  grep -qx "waypoints: refused: $expected" err ||
+    { echo "$*: expected '$expected', but got: $(cat err)"; exit 1; }
 }
 
 # Tries the closure $2 after, among and before the terrain $1, and expects the refusal $3.

@@ -1,6 +1,7 @@
 #!/bin/sh
 # Runs the largest missions through the built program, $PROGRAM. It runs in an empty folder.
 set -eu
+. "$(dirname "$0")/helpers.sh"
 
 cat > aircraft <<END
 entries 1000000
@@ -33,60 +34,49 @@ END
 
 # This expands to exactly the limit of a million entries.
 holding 333332 > mission
-"$PROGRAM" --aircraft aircraft --wind 45/10 mission > out
-grep -qF 'Entries: 666669 of 1000000 (333331 removed)' out
+expect_exit 0 "$PROGRAM" --aircraft aircraft --wind 45/10 mission
+expect_text out 'Entries: 666669 of 1000000 (333331 removed)'
 tail -n 1 out | grep -q '^666669  land '
 
 # A `fallback` line doesn't count towards that limit.
 awk '{ print } /lights on/ { print "fallback to field" }' mission > named
 echo 'site field 5000 0 0' > field
-"$PROGRAM" --aircraft aircraft --wind 45/10 field named > out
-grep -qF 'Entries: 666669 of 1000000 (333331 removed)' out
+expect_exit 0 "$PROGRAM" --aircraft aircraft --wind 45/10 field named
+expect_text out 'Entries: 666669 of 1000000 (333331 removed)'
 [ "$(grep -c ' fly .* field ' out)" = 666666 ]
 
 # One more entry is too many, and so is one more lap.
 awk '{ print } /lights on/ { print }' mission > one_more_entry
 holding 333333 > one_more_lap
 for file in one_more_entry one_more_lap; do
-  code=0
-  "$PROGRAM" --aircraft aircraft --wind 45/10 "$file" > out 2> err || code=$?
-  [ "$code" = 1 ]
-  [ ! -s out ]
-  grep -qF 'expands to more than 1,000,000 entries' err
+  expect_exit 1 "$PROGRAM" --aircraft aircraft --wind 45/10 "$file"
+  expect_text err 'expands to more than 1,000,000 entries'
 done
 
 # A thousand legs, each with ten thousand sites to choose from, out to the edge of the map.
-awk 'BEGIN { for (n = 1; n <= 10000; n++) print "site s" n, n * 1000, -n * 1000, 0 }' > sites
+generate 'for (n = 1; n <= 10000; n++) print "site s" n, n * 1000, -n * 1000, 0' > sites
 holding 500 > mission
-"$PROGRAM" --aircraft aircraft --wind 45/10 sites mission > out
-grep -qF 'Entries: 1005 of 1000000' out
+expect_exit 0 "$PROGRAM" --aircraft aircraft --wind 45/10 sites mission
+expect_text out 'Entries: 1005 of 1000000'
 
 # Fifty legs, a hundred sites and five thousand zones. Every diversion passes close to the rocks,
 # and only the last zone shows that all the sites but the base are cut off. Each leg has a point in
 # its middle, which has to be judged in the same way.
-awk 'function zone(header, east, north, width, height) {
-  print "zone", header
-  print "corner", east, north
-  print "corner", east + width, north
-  print "corner", east + width, north + height
-  print "corner", east, north + height
-  print "end"
-}
-BEGIN {
+generate '
   print "site base -90000 -90000 900"
   for (n = 1; n < 100; n++) print "site s" n, 30000 - n, 30000 - n, 0
   for (n = 1; n < 5000; n++) zone("rock" n " below 500", 15000 + n, 16000 + n, 10, 10)
   zone("border", 25000, 25000, 100, 3000)
   print "pattern shuttle\noffset 0 0 0\noffset 50 0 0\noffset 100 0 0\noffset 50 0 0\nend"
   print "point wait 0 300 900"
-  print "mission m\nlaunch base parcels 0\nhold shuttle at wait laps 24\nland base\nend"
-}' > terrain
-"$PROGRAM" --aircraft aircraft --wind 45/10 terrain > out
-grep -qF 'Entries: 52 of 1000000' out
-grep -qF 'Zones avoided: 5000' out
+  print "mission m\nlaunch base parcels 0\nhold shuttle at wait laps 24\nland base\nend"' > terrain
+expect_exit 0 "$PROGRAM" --aircraft aircraft --wind 45/10 terrain
+expect_text out 'Entries: 52 of 1000000'
+expect_text out 'Zones avoided: 5000'
 [ "$(grep -c ' fly .* base ' out)" = 50 ]
 
 # The same, with the base named.
 awk '{ print } /^launch/ { print "fallback to base" }' terrain > named
-"$PROGRAM" --aircraft aircraft --wind 45/10 named > named_out
-cmp out named_out
+mv out automatic_out
+expect_exit 0 "$PROGRAM" --aircraft aircraft --wind 45/10 named
+cmp automatic_out out

@@ -1,22 +1,7 @@
 #!/bin/sh
 # Tests the output and exit codes of the built program, $PROGRAM. It runs in an empty folder.
 set -eu
-
-# Runs a command, saves what it prints in the files out and err, and checks its exit code.
-expect_exit() {
-  expected_code=$1
-  shift
-  code=0
-  "$@" > out 2> err || code=$?
-  if [ "$code" != "$expected_code" ]; then
-    echo "$*: expected exit code $expected_code, but got $code: $(cat err)"
-    exit 1
-  fi
-}
-
-expect_text() {
-  grep -qF -- "$2" "$1" || { echo "expected '$2' in $1, but got: $(cat "$1")"; exit 1; }
-}
+. "$(dirname "$0")/helpers.sh"
 
 cat > aircraft <<END
 entries 3
@@ -43,7 +28,6 @@ expect_text out '3  land            0  80000  1500  53:20    165.0'
 
 expect_exit 1 "$PROGRAM" --aircraft aircraft --wind 0/5 ferry
 expect_text err '15.0 Wh short of the 100 Wh reserve'
-[ ! -s out ]
 
 expect_exit 2 "$PROGRAM" --aircraft aircraft --wind 0/0 missing
 expect_text err 'no such file or folder'
