@@ -23,10 +23,8 @@ pub type Reason =
   | wind_too_strong(Airspeed)
   | out_of_range  // The leg, or the way from it to every allowed site, would outlast any battery.
   | enters_zone(Text)
-  | no_fallback(best: Fallback)
-  | cut_off(site: Text, zone: Text)
-  | named_out_of_reach(Fallback)
-  | named_cut_off(site: Text, zone: Text)
+  | out_of_reach(FallbackChoice, best: Fallback)
+  | cut_off(FallbackChoice, site: Text, zone: Text)
   | low_reserve(Int)
 
 pub type Refusal =
@@ -274,15 +272,10 @@ fn Conditions.why_no_fallback(
   (site, trip) = @cheapest_site(choice, at_end, load) else return :out_of_range
   reserve = spare - trip.energy
   if reserve >= @aircraft.reserve and @first_obstacle(from, to, site.position) is some(zone) {
-    return if choice is :automatic {
-      :cut_off(site.name, zone)
-    } else {
-      :named_cut_off(site.name, zone)
-    }
+    return :cut_off(choice, site.name, zone)
   }
 
-  best = Fallback { site, trip, reserve }
-  if choice is :automatic { :no_fallback(best) } else { :named_out_of_reach(best) }
+  :out_of_reach(choice, Fallback { site, trip, reserve })
 }
 
 fn Conditions.plan_row(self, entry: Entry, state: State, load: Load, before: Int) -> Row {

@@ -50,10 +50,11 @@ test "of equal sites the first is chosen" {
 }
 
 test "a mission that could get home empty is refused if it couldn't divert loaded" {
-  expect conditions().plan(delivery(40)) fails Refusal.at_entry(2, _, :no_fallback(Fallback {
-    reserve: 306_000_000,
-    ..,
-  }))
+  expect conditions().plan(delivery(40)) fails Refusal.at_entry(
+    2,
+    _,
+    :out_of_reach(:automatic, Fallback { reserve: 306_000_000, .. }),
+  )
 
   expect reserves(conditions([place("strip", 0, 30_000)]).plan(delivery(40)))
     == [290, 290, 130, 125]
@@ -64,7 +65,7 @@ test "exactly the required reserve is enough, and a millijoule less isn't" {
   day.aircraft.reserve = 285 * watt_hour
   expect day.plan(delivery(20)).rows.size == 4
   day.aircraft.reserve += 1
-  expect day.plan(delivery(20)) fails Refusal.at_entry(2, _, :no_fallback(_))
+  expect day.plan(delivery(20)) fails Refusal.at_entry(2, _, :out_of_reach(:automatic, _))
 }
 
 test "the launch counts as an entry" {
@@ -153,9 +154,9 @@ test "a site that's cut off is named only if it has the reserve" {
   day.aircraft.reserve = 285 * watt_hour
   expect fallbacks(day.plan(delivery(20)))[0] == "base 285"
   day.aircraft.reserve = each(285 * watt_hour + 1, 380 * watt_hour)
-  expect day.plan(delivery(20)) fails Refusal.at_entry(2, _, :cut_off("strip", "far"))
+  expect day.plan(delivery(20)) fails Refusal.at_entry(2, _, :cut_off(:automatic, "strip", "far"))
   day.aircraft.reserve = 380 * watt_hour + 1
-  expect day.plan(delivery(20)) fails Refusal.at_entry(2, _, :no_fallback(Fallback {
+  expect day.plan(delivery(20)) fails Refusal.at_entry(2, _, :out_of_reach(:automatic, Fallback {
     reserve: 1_368_000_000,
     ..,
   }))
@@ -187,7 +188,7 @@ test "a named site needs the required reserve, though another site has it" {
   expect day.plan(delivery_falling_back_to(base)) fails Refusal.at_entry(
     2,
     _,
-    :named_out_of_reach(Fallback { reserve: 1_026_000_000, .. }),
+    :out_of_reach(:named(_), Fallback { reserve: 1_026_000_000, .. }),
   )
 }
 
@@ -196,9 +197,9 @@ test "a named site has to be clear, which is reported after the leg's own zone a
   route = delivery_falling_back_to(strip)
   day.zones = [block("wall", (-100, 20_100), (100, 20_200))]
   expect day.plan(delivery(20)) succeeds
-  expect day.plan(route) fails Refusal.at_entry(2, _, :named_cut_off("strip", "wall"))
+  expect day.plan(route) fails Refusal.at_entry(2, _, :cut_off(:named(_), "strip", "wall"))
   day.aircraft.reserve = 380 * watt_hour + 1
-  expect day.plan(route) fails Refusal.at_entry(2, _, :named_out_of_reach(_))
+  expect day.plan(route) fails Refusal.at_entry(2, _, :out_of_reach(:named(_), _))
   day.zones.push(block("hill", (-10, 500), (10, 600)))
   expect day.plan(route) fails Refusal.at_entry(2, _, :enters_zone("hill"))
 }

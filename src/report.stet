@@ -184,11 +184,12 @@ fn reason_text(reason: Reason, day: Conditions) -> Text {
       "the wind, at {day.wind.speed} m/s, is as fast as the aircraft, at {speed} m/s"
     :out_of_range => "no battery would last for this leg and a diversion"
     :enters_zone(zone) => "the leg enters zone {zone}"
-    :no_fallback(best) => "no fallback is in reach; the best, {best.site.name}, is {shortfall_text(best.reserve, day.aircraft)}"
-    :cut_off(site, zone) => "no fallback is clear and in reach; {site} is cut off by zone {zone}"
-    :named_out_of_reach(named) =>
+    :out_of_reach(:automatic, best) => "no fallback is in reach; the best, {best.site.name}, is {shortfall_text(best.reserve, day.aircraft)}"
+    :out_of_reach(:named(_), named) =>
       "the named fallback, {named.site.name}, is {shortfall_text(named.reserve, day.aircraft)}"
-    :named_cut_off(site, zone) => "the named fallback, {site}, is cut off by zone {zone}"
+    :cut_off(:automatic, site, zone) =>
+      "no fallback is clear and in reach; {site} is cut off by zone {zone}"
+    :cut_off(:named(_), site, zone) => "the named fallback, {site}, is cut off by zone {zone}"
     :low_reserve(reserve) => "this ends {shortfall_text(reserve, day.aircraft)}"
   }
 }
