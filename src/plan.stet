@@ -2,7 +2,9 @@
 import ./aircraft { Aircraft, Load, Trip }
 import ./airspace { Triangle }
 import ./charge { charge_after, charge_after_entry, is_safe_route, safe_lists_begin_safely }
-import ./route { Airspeed, Entry, FallbackChoice, Place, Position, Route, State, state_after }
+import ./route {
+  Airspeed, Entry, FallbackChoice, Place, Position, Route, State, entry_number, state_after,
+}
 import ./search { Search }
 import ./wind { Wind, outruns }
 import ./zone { Zone }
@@ -141,15 +143,13 @@ pub spec fn is_as_good(row: Row, other: Row) -> Bool {
     }
 }
 
+// A site, and the flight to it from the end of a leg.
+pub data Diversion { site: Place, trip: Trip }
+
 // Returns the allowed site that costs least to reach, and of equals the first.
-fn Conditions.cheapest_site(
-  self,
-  choice: FallbackChoice,
-  state: State,
-  load: Load,
-) -> (Place, Trip)? {
+fn Conditions.cheapest_site(self, choice: FallbackChoice, state: State, load: Load) -> Diversion? {
   require @aircraft.power.has(state.settings.speed)
-  claim if result is some((site, trip)) {
+  claim if result is some(Diversion { site, trip }) {
     @sites.has(site)
       and choice.allows(site)
       and @aircraft.is_true_trip(trip, state, load, site.position, @wind.drift)
@@ -160,38 +160,41 @@ fn Conditions.cheapest_site(
       every trip: Trip {
         if choice.allows(site)
             and @aircraft.is_true_trip(trip, state, load, site.position, @wind.drift) {
-          result is some((_, cheapest)) and cheapest.energy <= trip.energy
+          result is some(cheapest) and cheapest.trip.energy <= trip.energy
         }
       }
     }
   }
 
-  var best: (Place, Trip)? = none
+  var best: Diversion? = none
   for site in @sites {
     if not choice.allows(site) { continue }
     trip = @aircraft.trip(state, load, site.position, @wind.drift) else continue
-    if best is some((_, cheapest)) and cheapest.energy <= trip.energy { continue }
-    best = (site, trip)
+    if best is some(cheapest) and cheapest.trip.energy <= trip.energy { continue }
+    best = Diversion { site, trip }
   }
 
   best
 }
 
-// The same, of the sites that are clear for a leg that begins at `from`.
+// Of the allowed sites that are clear for the leg from `from` to `at_end`, returns the one that
+// costs least to reach, and of equals the first. It may still lack the required reserve.
 pub fn Conditions.best_clear_site(
   self,
   choice: FallbackChoice,
   from: Position,
   at_end: State,
   load: Load,
-) -> (Place, Trip)? {
+) -> Diversion? {
   require @aircraft.power.has(at_end.settings.speed)
-  claim if result is some((site, trip)) { @is_diversion(choice, site, trip, from, at_end, load) }
+  claim if result is some(Diversion { site, trip }) {
+    @is_diversion(choice, site, trip, from, at_end, load)
+  }
 
   claim if outruns(at_end.settings.speed, @wind.drift) {
     every site: Place, trip: Trip {
       if @is_diversion(choice, site, trip, from, at_end, load) {
-        result is some((_, best)) and best.energy <= trip.energy
+        result is some(best) and best.trip.energy <= trip.energy
       }
     }
   }
@@ -200,26 +203,33 @@ pub fn Conditions.best_clear_site(
   cheapest = try @cheapest_site(choice, at_end, load)
   to = at_end.position
   var search = Search(@zones)
-  if search.is_clear(Triangle { a: from, b: to, c: cheapest.0.position }) { return cheapest }
+  if search.is_clear(Triangle { a: from, b: to, c: cheapest.site.position }) { return cheapest }
 
+  // A named site is the only one allowed, and it has just been tried. The ranking below takes in
+  // every site, so it would replace the named one with another.
   if choice is :named(_) { return none }
 
-  in_range =
-    @sites.filter_map(site => (site, try @aircraft.trip(at_end, load, site.position, @wind.drift)))
+  in_range = @sites.filter_map(site => Diversion {
+    site,
+    trip: try @aircraft.trip(at_end, load, site.position, @wind.drift),
+  })
+
+  // Sorting uses up `in_range`, so this keeps it for the proof that no allowed, clear site is left
+  // out of the ranking. It's never built, and copies nothing.
   spec unranked = in_range
-  ranked = in_range.sorted_by(((_, trip)) => trip.energy)
+  ranked = in_range.sorted_by(diversion => diversion.trip.energy)
   prove if outruns(at_end.settings.speed, @wind.drift) {
     every site: Place, trip: Trip {
       if @is_diversion(choice, site, trip, from, at_end, load) {
-        unranked.has((site, trip)) and ranked.has((site, trip))
+        unranked.has(Diversion { site, trip }) and ranked.has(Diversion { site, trip })
       }
     }
   }
 
-  for at, (site, trip) in ranked {
-    invariant every (tried, _) in ranked[..at] { not @is_clear(from, to, tried.position) }
+  for at, diversion in ranked {
+    invariant every tried in ranked[..at] { not @is_clear(from, to, tried.site.position) }
 
-    if search.is_clear(Triangle { a: from, b: to, c: site.position }) { return (site, trip) }
+    if search.is_clear(Triangle { a: from, b: to, c: diversion.site.position }) { return diversion }
   }
 
   none
@@ -244,11 +254,11 @@ fn Conditions.plan_leg(
   trip = @aircraft.trip(state, load, to.position, @wind.drift) else fail Reason.out_of_range
   spare = before - trip.energy - @aircraft.landing
   at_end = State { ..state, position: to.position }
-  if @best_clear_site(choice, state.position, at_end, load) is some((site, diversion))
-      and spare - diversion.energy >= @aircraft.reserve {
+  if @best_clear_site(choice, state.position, at_end, load) is some(best)
+      and spare - best.trip.energy >= @aircraft.reserve {
     return Leg {
       trip,
-      fallback: Fallback { site, trip: diversion, reserve: spare - diversion.energy },
+      fallback: Fallback { site: best.site, trip: best.trip, reserve: spare - best.trip.energy },
     }
   }
 
@@ -269,7 +279,7 @@ fn Conditions.why_no_fallback(
 
   to = at_end.position
   if @first_obstacle(from, to, to) is some(zone) { return :enters_zone(zone) }
-  (site, trip) = @cheapest_site(choice, at_end, load) else return :out_of_range
+  Diversion { site, trip } = @cheapest_site(choice, at_end, load) else return :out_of_range
   reserve = spare - trip.energy
   if reserve >= @aircraft.reserve and @first_obstacle(from, to, site.position) is some(zone) {
     return :cut_off(choice, site.name, zone)
@@ -358,7 +368,7 @@ pub fn Conditions.plan(self, route: Route) -> Plan {
 
     load: Load = if drops < route.parcels { :loaded } else { :empty }
     row = @plan_row(entry, state, load, reserve) catch reason {
-      fail Refusal.at_entry(at + 2, entry, reason)
+      fail Refusal.at_entry(entry_number(at), entry, reason)
     }
 
     reserve = row.reserve

@@ -4,7 +4,7 @@ import unicode { Align }
 import ./aircraft { Aircraft, watt_hour }
 import ./expand { Expansion, Problem, max_nesting, max_size }
 import ./plan { Conditions, Fallback, Plan, Reason, Refusal, Row }
-import ./route { Entry, Position }
+import ./route { Entry, Position, entry_number }
 import ./wind { Tenths, Wind }
 
 const tenth = watt_hour / 10
@@ -155,7 +155,7 @@ fn list_cells(plan: Plan) -> List<List<Text>> {
 
     if row.entry is :fly(place, _) { position = place.position }
     if row.leg is some(leg) { time += leg.trip.time }
-    lines.push(row_cells(at + 2, row, position, time))
+    lines.push(row_cells(entry_number(at), row, position, time))
   }
 
   lines

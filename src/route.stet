@@ -96,3 +96,6 @@ pub spec fn moves(start: State, entries: [Entry]) -> [Move] {
 
 // A flight from its launch, which is entry 1 of the list.
 pub data Route { launch: Place, parcels: Int, entries: List<Entry> }
+
+// The number that `entries[at]` has in the list, which counts from 1 and begins with the launch.
+pub fn entry_number(at: Size) -> Int { at + 2 }

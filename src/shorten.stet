@@ -99,9 +99,9 @@ fn is_needed_for_fallback(
 
   speed = state.settings.speed
   if not day.aircraft.power.has(speed) or not day.wind.is_slower_than(speed) { return false }
-  (site, _) = day.best_clear_site(choice, state.position, State { ..state, position: to }, load)
+  best = day.best_clear_site(choice, state.position, State { ..state, position: to }, load)
     else return false
-  day.first_obstacle(from, to, site.position) is not none
+  day.first_obstacle(from, to, best.site.position) is not none
 }
 
 // Leaves out repeated points, points in the middle of a straight leg that no fallback needs, and
