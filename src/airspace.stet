@@ -1,22 +1,26 @@
 // Whether a leg or a diversion enters a zone. It's all in whole numbers, with no rounding.
 import ./route { Altitude, Coordinate, Position, max_altitude, max_coordinate }
-import ./zone { Heights, ExactPoint, Zone, after, furthest_is_a_corner }
+import ./zone { Corner, ExactPoint, Heights, Zone, furthest_is_a_corner, next_corner }
 
-// The straight ways to a site from every point of a leg fill a triangle. Its corners may be the
-// same, so a leg or a single point is one too.
-pub data Triangle { a: Position, b: Position, c: Position }
+// The straight ways to a site from every point of a leg fill a triangle. Its corners are the
+// leg's start, its end and the site. They may be the same, so a leg or a single point is one too.
+pub data Triangle { start: Position, end: Position, site: Position }
 
 // A point of a triangle is a weighted mean of its corners.
-pub spec data Weights { a: Int, b: Int, c: Int }
+pub spec data Weights { start: Int, end: Int, site: Int }
 
-pub spec fn Weights.are_valid(self) -> Bool { @a >= 0 and @b >= 0 and @c >= 0 and @a + @b + @c > 0 }
+pub spec fn Weights.are_valid(self) -> Bool {
+  @start >= 0 and @end >= 0 and @site >= 0 and @start + @end + @site > 0
+}
 
 pub spec fn Triangle.point(self, weights: Weights) -> ExactPoint {
   ExactPoint {
-    east: weights.a * @a.east + weights.b * @b.east + weights.c * @c.east,
-    north: weights.a * @a.north + weights.b * @b.north + weights.c * @c.north,
-    altitude: weights.a * @a.altitude + weights.b * @b.altitude + weights.c * @c.altitude,
-    scale: weights.a + weights.b + weights.c,
+    east: weights.start * @start.east + weights.end * @end.east + weights.site * @site.east,
+    north: weights.start * @start.north + weights.end * @end.north + weights.site * @site.north,
+    altitude: weights.start * @start.altitude
+      + weights.end * @end.altitude
+      + weights.site * @site.altitude,
+    scale: weights.start + weights.end + weights.site,
   }
 }
 
@@ -30,16 +34,25 @@ pub spec fn Triangle.has_no_point_in(self, zone: Zone) -> Bool {
 pub inline fn Triangle.is_clear_of(self, zone: Zone) -> Bool {
   claim if result { @has_no_point_in(zone) }
 
-  (a, b, c) = @depths(zone.heights)
-  a < 0 and b < 0 and c < 0 or @is_aside_from(zone) or @misses_outline(zone)
+  @is_over_or_under(zone) or @is_aside_from(zone) or @misses_outline(zone)
+}
+
+// Whether the whole triangle is outside the heights that the zone closes.
+inline fn Triangle.is_over_or_under(self, zone: Zone) -> Bool {
+  (start_depth, end_depth, site_depth) = @depths(zone.heights)
+  start_depth < 0 and end_depth < 0 and site_depth < 0
 }
 
 // Whether the whole zone is west, east, south or north of the whole triangle.
 inline fn Triangle.is_aside_from(self, zone: Zone) -> Bool {
   claim if result { @has_no_point_in(zone) }
 
-  (west, east) = (min(@a.east, min(@b.east, @c.east)), max(@a.east, max(@b.east, @c.east)))
-  (south, north) = (min(@a.north, min(@b.north, @c.north)), max(@a.north, max(@b.north, @c.north)))
+  (west, east) =
+    (min(@start.east, min(@end.east, @site.east)), max(@start.east, max(@end.east, @site.east)))
+  (south, north) = (
+    min(@start.north, min(@end.north, @site.north)),
+    max(@start.north, max(@end.north, @site.north)),
+  )
   proof a_line_keeps_them_apart(self, zone, 1, 0, west - 1)
   proof a_line_keeps_them_apart(self, zone, -1, 0, -east - 1)
   proof a_line_keeps_them_apart(self, zone, 0, 1, south - 1)
@@ -63,9 +76,9 @@ proof fn a_line_keeps_them_apart(
     east * corner.east + north * corner.north <= limit
   }
 
-  require east * triangle.a.east + north * triangle.a.north > limit
-  require east * triangle.b.east + north * triangle.b.north > limit
-  require east * triangle.c.east + north * triangle.c.north > limit
+  require east * triangle.start.east + north * triangle.start.north > limit
+  require east * triangle.end.east + north * triangle.end.north > limit
+  require east * triangle.site.east + north * triangle.site.north > limit
 
   claim if is_behind { triangle.has_no_point_in(zone) }
 
@@ -87,15 +100,15 @@ fn Triangle.misses_outline(self, zone: Zone) -> Bool {
   claim if result { @has_no_point_in(zone) }
 
   // The triangle's own sides come first, since they settle most zones that aren't aside from it.
-  if @is_apart(zone, across(@a, @b))
-      or @is_apart(zone, across(@b, @c))
-      or @is_apart(zone, across(@c, @a)) {
+  (start, end, site) = (on_map(@start), on_map(@end), on_map(@site))
+  if @is_apart(zone, across(start, end))
+      or @is_apart(zone, across(end, site))
+      or @is_apart(zone, across(site, start)) {
     return true
   }
 
   for at, from in zone.corners {
-    to = after(zone.corners, at)
-    outward = Direction { east: to.north - from.north, north: from.east - to.east }
+    outward = across(from, next_corner(zone.corners, at))
     if @is_beyond(outward, outward.reach(from.east, from.north), zone.heights) { return true }
   }
 
@@ -115,7 +128,7 @@ fn depth(heights: Heights, altitude: Altitude) -> Depth {
 }
 
 fn Triangle.depths(self, heights: Heights) -> (Depth, Depth, Depth) {
-  (depth(heights, @a.altitude), depth(heights, @b.altitude), depth(heights, @c.altitude))
+  (depth(heights, @start.altitude), depth(heights, @end.altitude), depth(heights, @site.altitude))
 }
 
 // A direction on the map. Its length doesn't matter.
@@ -131,16 +144,19 @@ fn Direction.reach(self, east: Coordinate, north: Coordinate) -> Reach {
   i128(@east) * east + i128(@north) * north
 }
 
-fn across(from: Position, to: Position) -> Direction {
+fn on_map(position: Position) -> Corner { Corner { east: position.east, north: position.north } }
+
+// The direction that's at right angles to a side, and on its right.
+fn across(from: Corner, to: Corner) -> Direction {
   Direction { east: to.north - from.north, north: from.east - to.east }
 }
 
 // The direction that crosses the triangle's level lines at right angles.
 fn Triangle.slope(self) -> Direction {
-  (b_up, c_up) = (@b.altitude - @a.altitude, @c.altitude - @a.altitude)
+  (end_up, site_up) = (@end.altitude - @start.altitude, @site.altitude - @start.altitude)
   Direction {
-    east: (@b.north - @a.north) * c_up - (@c.north - @a.north) * b_up,
-    north: (@c.east - @a.east) * b_up - (@b.east - @a.east) * c_up,
+    east: (@end.north - @start.north) * site_up - (@site.north - @start.north) * end_up,
+    north: (@site.east - @start.east) * end_up - (@end.east - @start.east) * site_up,
   }
 }
 
@@ -182,17 +198,19 @@ fn Triangle.is_beyond(self, direction: Direction, limit: Reach, heights: Heights
     }
   }
 
-  (a_depth, b_depth, c_depth) = @depths(heights)
-  a = Clearance { gap: direction.reach(@a.east, @a.north) - limit, depth: a_depth }
-  b = Clearance { gap: direction.reach(@b.east, @b.north) - limit, depth: b_depth }
-  c = Clearance { gap: direction.reach(@c.east, @c.north) - limit, depth: c_depth }
-  holds = a.holds_towards(b, c) and b.holds_towards(c, a) and c.holds_towards(a, b)
+  (start_depth, end_depth, site_depth) = @depths(heights)
+  start = Clearance { gap: direction.reach(@start.east, @start.north) - limit, depth: start_depth }
+  end = Clearance { gap: direction.reach(@end.east, @end.north) - limit, depth: end_depth }
+  site = Clearance { gap: direction.reach(@site.east, @site.north) - limit, depth: site_depth }
+  holds = start.holds_towards(end, site)
+    and end.holds_towards(site, start)
+    and site.holds_towards(start, end)
   prove every weights: Weights {
     if holds and weights.are_valid() and @point(weights).is_within(heights) {
       is_past(@point(weights), direction, limit)
     }
   } by {
-    sides_settle_the_inside(a, b, c, weights)
+    sides_settle_the_inside(start, end, site, weights)
   }
 
   holds
@@ -205,42 +223,57 @@ type Gap = i128 where -2 * max_reach <= it <= 2 * max_reach
 // Whether the two sides from this corner stay beyond the line until they leave the zone's heights.
 // A side that never leaves them is settled by its two ends.
 fn Clearance.holds_towards(self, one: Clearance, other: Clearance) -> Bool {
-  @depth < 0
-    or @gap > 0
-      and (one.depth >= 0 or one.gap * @depth > @gap * one.depth)
-      and (other.depth >= 0 or other.gap * @depth > @gap * other.depth)
+  if @depth < 0 { return true }
+  @gap > 0
+    and (one.depth >= 0 or one.gap * @depth > @gap * one.depth)
+    and (other.depth >= 0 or other.gap * @depth > @gap * other.depth)
 }
 
 // If the triangle's sides are beyond the line wherever they're at the zone's heights, so is the
 // rest.
-proof fn sides_settle_the_inside(a: Clearance, b: Clearance, c: Clearance, weights: Weights) {
-  require a.holds_towards(b, c), b.holds_towards(c, a), c.holds_towards(a, b)
-  require weights.are_valid(), weights.a * a.depth + weights.b * b.depth + weights.c * c.depth >= 0
-  claim weights.a * a.gap + weights.b * b.gap + weights.c * c.gap > 0
+proof fn sides_settle_the_inside(
+  start: Clearance,
+  end: Clearance,
+  site: Clearance,
+  weights: Weights,
+) {
+  require start.holds_towards(end, site),
+    end.holds_towards(site, start),
+    site.holds_towards(start, end)
+  require weights.are_valid(),
+    weights.start * start.depth + weights.end * end.depth + weights.site * site.depth >= 0
+  claim weights.start * start.gap + weights.end * end.gap + weights.site * site.gap > 0
 
   // Split the point into the share of the corners that are at the zone's heights, and the rest.
-  (a_in, b_in, c_in) = (share(a, weights.a), share(b, weights.b), share(c, weights.c))
-  (a_out, b_out, c_out) = (weights.a - a_in, weights.b - b_in, weights.c - c_in)
-  (gap, depth_in) =
-    (a_in * a.gap + b_in * b.gap + c_in * c.gap, a_in * a.depth + b_in * b.depth + c_in * c.depth)
-  (gap_out, depth_out) = (
-    a_out * a.gap + b_out * b.gap + c_out * c.gap,
-    a_out * a.depth + b_out * b.depth + c_out * c.depth,
+  (start_in, end_in, site_in) = (
+    weight_if_closed(start, weights.start),
+    weight_if_closed(end, weights.end),
+    weight_if_closed(site, weights.site),
   )
-  prove a_in + b_in + c_in > 0
+  (start_out, end_out, site_out) =
+    (weights.start - start_in, weights.end - end_in, weights.site - site_in)
+  (gap, depth_in) = (
+    start_in * start.gap + end_in * end.gap + site_in * site.gap,
+    start_in * start.depth + end_in * end.depth + site_in * site.depth,
+  )
+  (gap_out, depth_out) = (
+    start_out * start.gap + end_out * end.gap + site_out * site.gap,
+    start_out * start.depth + end_out * end.depth + site_out * site.depth,
+  )
+  prove start_in + end_in + site_in > 0
   prove gap > 0
-  if a_out + b_out + c_out > 0 {
-    prove if a.depth < 0 { a.gap * depth_in > gap * a.depth }
-    prove if b.depth < 0 { b.gap * depth_in > gap * b.depth }
-    prove if c.depth < 0 { c.gap * depth_in > gap * c.depth }
-    weighed(a_out, a.gap * depth_in - gap * a.depth)
-    weighed(b_out, b.gap * depth_in - gap * b.depth)
-    weighed(c_out, c.gap * depth_in - gap * c.depth)
+  if start_out + end_out + site_out > 0 {
+    prove if start.depth < 0 { start.gap * depth_in > gap * start.depth }
+    prove if end.depth < 0 { end.gap * depth_in > gap * end.depth }
+    prove if site.depth < 0 { site.gap * depth_in > gap * site.depth }
+    product_is_positive(start_out, start.gap * depth_in - gap * start.depth)
+    product_is_positive(end_out, end.gap * depth_in - gap * end.depth)
+    product_is_positive(site_out, site.gap * depth_in - gap * site.depth)
     side_stays_beyond(gap, depth_in, gap_out, depth_out)
   }
 }
 
-proof fn weighed(weight: Int, value: Int) {
+proof fn product_is_positive(weight: Int, value: Int) {
   claim if weight > 0 and value > 0 { weight * value > 0 }
 }
 
@@ -249,6 +282,7 @@ proof fn side_stays_beyond(gap: Int, depth: Int, other_gap: Int, other_depth: In
   claim gap + other_gap > 0
 }
 
-spec fn share(corner: Clearance, weight: Int) -> Int {
+// A corner keeps its weight if it's at the heights that the zone closes.
+spec fn weight_if_closed(corner: Clearance, weight: Int) -> Int {
   if corner.depth >= 0 { weight } else { 0 }
 }

@@ -9,7 +9,7 @@ fn at(east: Int, north: Int, altitude: Int = 0) -> Position {
   place("", east, north, altitude).position
 }
 
-fn line(from: Position, to: Position) -> Triangle { Triangle { a: from, b: to, c: to } }
+fn line(from: Position, to: Position) -> Triangle { Triangle { start: from, end: to, site: to } }
 
 test "a zone's walls, corners, top and bottom belong to it" {
   (heights, outside) = each((Heights.below(50), 51), (Heights.above(50), 49))
@@ -23,7 +23,7 @@ test "a zone's walls, corners, top and bottom belong to it" {
 }
 
 test "a mast between the diversions from a leg's two ends is in the way if it's tall enough" {
-  triangle = Triangle { a: at(0, 0, 100), b: at(0, 100, 100), c: at(100, 50, 0) }
+  triangle = Triangle { start: at(0, 0, 100), end: at(0, 100, 100), site: at(100, 50, 0) }
   expect not triangle.is_clear_of(block("mast", (40, 45), (50, 55), :below(50)))
   expect triangle.is_clear_of(block("mast", (40, 45), (50, 55), :below(49)))
 }
@@ -72,7 +72,7 @@ test "a triangle is clear just when the model finds no point of it in the zone" 
     points = List.filled_by(3, _ => draw_point_within(edit rng, steps, spacing, rise))
     (a, b, c) = (points[0], pick(edit rng, points[..2]), pick(edit rng, points[1..]))
     for (from, to, site) in [(a, b, c), (points[0], points[1], points[2])] {
-      triangle = Triangle { a: from.position(), b: to.position(), c: site.position() }
+      triangle = Triangle { start: from.position(), end: to.position(), site: site.position() }
       expect triangle.is_clear_of(zone_of(barrier)) == not barrier.cuts_off(from, to, site)
       if triangle.is_clear_of(zone_of(barrier)) { clear += 1 }
     }

@@ -14,7 +14,7 @@ test "a site is clear just when no zone is in the way, whatever was tried before
   var search = Search(zones)
   for _ in 0..50 {
     site = place("", between(edit rng, -99, 99), between(edit rng, -99, 99))
-    triangle = Triangle { a: from, b: to, c: site.position }
+    triangle = Triangle { start: from, end: to, site: site.position }
     expect search.is_clear(triangle) == zones.all(zone => triangle.is_clear_of(zone))
   }
 }

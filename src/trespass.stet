@@ -52,17 +52,20 @@ pub proof fn safe_plans_never_enter_a_zone(day: Conditions, plan: Plan, route: R
   claim never_enters_a_zone(day, plan, route)
 
   pad = route.launch.position
-  prove Triangle { a: pad, b: pad, c: pad }.point(Weights { a: 1, b: 0, c: 0 }) == exactly(pad)
+  prove Triangle { start: pad, end: pad, site: pad }.point(Weights { start: 1, end: 0, site: 0 })
+    == exactly(pad)
   prove every zone in day.zones { not zone.holds(exactly(pad)) }
   prove every zone: Zone, from: Position, to: Position, site: Position {
-    if Triangle { a: from, b: to, c: site }.is_clear_of(zone) { keeps_out_of(zone, from, to, site) }
+    if Triangle { start: from, end: to, site }.is_clear_of(zone) {
+      keeps_out_of(zone, from, to, site)
+    }
   } by {
     diversions_stay_in_the_triangle(zone, from, to, site)
   }
 }
 
 proof fn diversions_stay_in_the_triangle(zone: Zone, from: Position, to: Position, site: Position) {
-  spec triangle = Triangle { a: from, b: to, c: site }
+  spec triangle = Triangle { start: from, end: to, site }
 
   require triangle.has_no_point_in(zone)
 
@@ -74,9 +77,9 @@ proof fn diversions_stay_in_the_triangle(zone: Zone, from: Position, to: Positio
     }
   } by {
     weights = Weights {
-      a: (diverted.whole - diverted.part) * (flown.whole - flown.part),
-      b: (diverted.whole - diverted.part) * flown.part,
-      c: diverted.part * flown.whole,
+      start: (diverted.whole - diverted.part) * (flown.whole - flown.part),
+      end: (diverted.whole - diverted.part) * flown.part,
+      site: diverted.part * flown.whole,
     }
 
     prove weights.are_valid()

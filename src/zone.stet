@@ -72,7 +72,8 @@ pub fn Zone.new(name: Str, heights: Heights, outline: [Corner]) -> Zone {
   // A star turns left at every corner too, but goes round more than once.
   var laps = 0
   for at, corner in corners {
-    if corner.is_west_of(before(corners, at)) and corner.is_west_of(after(corners, at)) {
+    if corner.is_west_of(previous_corner(corners, at))
+        and corner.is_west_of(next_corner(corners, at)) {
       laps += 1
     }
   }
@@ -84,11 +85,12 @@ pub fn Zone.new(name: Str, heights: Heights, outline: [Corner]) -> Zone {
 // Of two corners that are equally far west, the southern one counts as further.
 fn Corner.is_west_of(self, other: Corner) -> Bool { (@east, @north) < (other.east, other.north) }
 
-pub fn before(corners: [Corner], at: Int) -> Corner {
+// An outline is a ring, so these two wrap round at its ends.
+fn previous_corner(corners: [Corner], at: Int) -> Corner {
   corners[if at == 0 { corners.size - 1 } else { at - 1 }]
 }
 
-pub fn after(corners: [Corner], at: Int) -> Corner {
+pub fn next_corner(corners: [Corner], at: Int) -> Corner {
   corners[if at == corners.size - 1 { 0 } else { at + 1 }]
 }
 
@@ -97,7 +99,7 @@ fn turn_at(corners: [Corner], at: Int) -> Int {
   require 0 <= at < corners.size
   claim never panics
 
-  (from, corner, to) = (before(corners, at), corners[at], after(corners, at))
+  (from, corner, to) = (previous_corner(corners, at), corners[at], next_corner(corners, at))
   (corner.east - from.east) * (to.north - corner.north)
     - (corner.north - from.north) * (to.east - corner.east)
 }
@@ -115,7 +117,8 @@ pub proof fn furthest_is_a_corner(
   claim east * point.east + north * point.north <= point.scale * limit
 
   at = furthest(zone.corners, east, north)
-  (from, corner, to) = (before(zone.corners, at), zone.corners[at], after(zone.corners, at))
+  (from, corner, to) =
+    (previous_corner(zone.corners, at), zone.corners[at], next_corner(zone.corners, at))
   prove turn_at(zone.corners, at) > 0
   wedge_points_back(
     (from.east - corner.east, from.north - corner.north),

@@ -8,7 +8,7 @@ pub spec fn Conditions.is_safe_speed(self, speed: Airspeed) -> Bool {
 
 // Whether the leg, and the straight way to `site` from every point of it, keep out of every zone.
 pub spec fn Conditions.is_clear(self, from: Position, to: Position, site: Position) -> Bool {
-  every zone in @zones { Triangle { a: from, b: to, c: site }.is_clear_of(zone) }
+  every zone in @zones { Triangle { start: from, end: to, site }.is_clear_of(zone) }
 }
 
 // Whether this is one of the sites that the choice allows, is clear for the leg from `from`, and

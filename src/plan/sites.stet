@@ -9,7 +9,7 @@ pub data Diversion { site: Place, trip: Trip }
 pub fn Conditions.first_obstacle(self, from: Position, to: Position, site: Position) -> Text? {
   claim (result is none) == @is_clear(from, to, site)
 
-  triangle = Triangle { a: from, b: to, c: site }
+  triangle = Triangle { start: from, end: to, site }
   @zones.first_where(zone => not triangle.is_clear_of(zone))?.name
 }
 
@@ -70,7 +70,9 @@ pub fn Conditions.best_clear_site(
   cheapest = try @cheapest_site(choice, at_end, load)
   to = at_end.position
   var search = Search(@zones)
-  if search.is_clear(Triangle { a: from, b: to, c: cheapest.site.position }) { return cheapest }
+  if search.is_clear(Triangle { start: from, end: to, site: cheapest.site.position }) {
+    return cheapest
+  }
 
   // A named site is the only one allowed, and it has just been tried. The ranking below takes in
   // every site, so it would replace the named one with another.
@@ -96,7 +98,9 @@ pub fn Conditions.best_clear_site(
   for at, diversion in ranked {
     invariant every tried in ranked[..at] { not @is_clear(from, to, tried.site.position) }
 
-    if search.is_clear(Triangle { a: from, b: to, c: diversion.site.position }) { return diversion }
+    if search.is_clear(Triangle { start: from, end: to, site: diversion.site.position }) {
+      return diversion
+    }
   }
 
   none
