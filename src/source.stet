@@ -1,5 +1,5 @@
 // What the input files have in common: lines of words, with comments.
-import unicode
+import ./characters { character_problem }
 import ./route { Airspeed, Lights, max_airspeed }
 
 pub data Source { name: Text, text: Text }
@@ -9,72 +9,43 @@ pub data Mistake { location: Text, message: Text }
 
 pub data Line { location: Text, words: List<Text> }
 
-// Some editors begin a line at each of these and others don't, so what follows one in a comment
-// could be meant as a step or as more of the comment.
-fn is_unusual_break(char: Char) -> Bool {
-  char is '\r' | '\u{b}' | '\u{c}' | '\u{85}' | '\u{2028}' | '\u{2029}'
-}
-
-// A word with one of these could pass for another word, or for two.
-fn is_hidden(char: Char) -> Bool {
-  char.is_space() or unicode.category(char) is :control or unicode.is_default_ignorable(char)
-}
-
-const plain = ascii_set_where(byte => byte is '\t' | ' '..='~')
-
-// A quick test that most lines pass, and so need no closer look. Unusual breaks are spaces too.
-fn has_nothing_hidden(text: [u8]) -> Bool {
-  var at = text.skip(0, plain)
-  while text.decode_char(at) is some((char, size)) {
-    if is_hidden(char) { return false }
-    at = text.skip(at + size, plain)
-  }
-
-  true
-}
-
-fn code_text(char: Char) -> Text { "U+{Int(char).hex(4).upper_ascii()}" }
-
-fn Line.check_characters(self, text: Str) {
-  if text.trim().chars.first_where(is_unusual_break) is some(char) {
-    fail @mistake("this has a line break, {code_text(char)}, that isn't LF or CR LF")
-  }
-
-  for at, word in @words {
-    char = word.chars.first_where(is_hidden) else continue
-    fail @mistake(
-      "word {at + 1} has {code_text(char)}, which is invisible or an unusual space; type that word again"
-    )
-  }
-}
-
 // Returns the lines that have any words.
 pub fn Source.lines(self) -> List<Line> {
   texts = @text.lines()  // This skips one byte-order mark.
-  ends_in_digit = @text.bytes.last() is some(byte) and byte.is_digit()
   var lines = List<Line>()
   for index, text in texts {
-    (code, comment) = text.cut('#')
-    line = Line { location: "{@name}:{index + 1}", words: code.words().map(word => "{word}") }
-    if not has_nothing_hidden(text) { line.check_characters(text) }
+    line = read_line("{@name}:{index + 1}", text)
+    if not line.words.is_empty() { lines.push(line) }
+  }
 
-    last_word = line.words.last() else continue
-    if comment is not none and code.ends_with(last_word) {
-      fail line.mistake(
-        "`{last_word}` has a `#` joined to it; remove that, or put a space before it to begin a comment"
-      )
+  if may_be_cut_short(@text) {
+    fail Mistake {
+      location: "{@name}:{texts.size}",
+      message: "the file ends in a digit, so it may be cut short; if it's whole, end this line",
     }
-
-    if ends_in_digit and index == texts.size - 1 and comment is none {
-      fail line.mistake(
-        "the file ends in a digit, so it may be cut short; if it's whole, end this line"
-      )
-    }
-
-    lines.push(line)
   }
 
   lines
+}
+
+// Splits a line into the words before its comment.
+fn read_line(take location: Text, text: Str) -> Line {
+  (code, comment) = text.cut('#')
+  line = Line { location, words: code.words().map(word => "{word}") }
+  if character_problem(text, line.words) is some(problem) { fail line.mistake(problem) }
+  if comment is not none and line.words.last() is some(word) and code.ends_with(word) {
+    fail line.mistake(
+      "`{word}` has a `#` joined to it; remove that, or put a space before it to begin a comment"
+    )
+  }
+
+  line
+}
+
+// Whether a file's very last character is a digit, outside a comment.
+fn may_be_cut_short(text: Str) -> Bool {
+  last_line = text.cut_last('\n').1 else text
+  last_line.bytes.last() is some(byte) and byte.is_digit() and not last_line.has('#')
 }
 
 pub fn Line.mistake(self, message: Str) -> Mistake { Mistake { location: @location, message } }
