@@ -9,9 +9,25 @@ pub const max_watts = 1_000_000
 pub type Energy = Int where 0 <= it <= max_watt_hours * watt_hour
 pub type Watts = Int where 1 <= it <= max_watts
 
+// A file gives an energy in Wh, to a thousandth.
+type WattHours = Decimal(3)
+const thousandth = watt_hour / 1000
+
+// Returns none if the text isn't such a number, or is out of range.
+pub fn read_watt_hours(text: Str) -> Energy? {
+  thousandths = (try WattHours.read(text)).units
+  if 0 <= thousandths <= max_watt_hours * 1000 { thousandths * thousandth } else { none }
+}
+
+// Writes an energy that was read by `read_watt_hours`, with no more decimals than it needs.
+pub fn watt_hours_text(energy: Energy) -> Text {
+  WattHours.units(energy / thousandth).text().without_trailing_zeros()
+}
+
 pub type Load = loaded | empty
-pub data Power { loaded: Watts, empty: Watts } where loaded >= empty
-pub data Climb { loaded: Energy, empty: Energy } where loaded >= empty  // For each metre gained.
+pub data ByLoad<T: Ordered> { loaded: T, empty: T } where loaded >= empty
+pub type Power = ByLoad<Watts>
+pub type Climb = ByLoad<Energy>  // For each metre gained.
 
 pub data Aircraft {
   max_entries: Int,

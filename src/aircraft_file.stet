@@ -1,5 +1,7 @@
 // Reads the file that describes the aircraft.
-import ./aircraft { Aircraft, Climb, Energy, Power, Watts, max_watt_hours, max_watts, watt_hour }
+import ./aircraft {
+  Aircraft, ByLoad, Climb, Energy, Power, Watts, max_watt_hours, max_watts, read_watt_hours,
+}
 import ./route { Airspeed, Lights, Settings }
 import ./source { Line, Mistake, Source }
 
@@ -15,34 +17,28 @@ const forms: List<Text> = [
   "default lights on|off",
 ]
 
-type Thousandths = Decimal(3)
-
 fn read_energy(line: Line, word: Str) -> Energy {
-  if Thousandths.read(word) is some(amount) and 0 <= amount.units <= max_watt_hours * 1000 {
-    return amount.units * (watt_hour / 1000)
-  }
-
-  fail line.mistake(
+  read_watt_hours(word) else fail line.mistake(
     "an energy has to be from 0 to {max_watt_hours}, with at most 3 decimals, not `{word}`"
   )
 }
 
 fn read_watts(line: Line, word: Str) -> Watts { line.whole_number(word, "a power", 1, max_watts) }
 
-fn read_climb(line: Line, loaded: Str, empty: Str) -> Climb {
-  costs = (read_energy(line, loaded), read_energy(line, empty))
-  if costs.0 < costs.1 { fail swapped(line, loaded, empty) }
-  Climb { loaded: costs.0, empty: costs.1 }
-}
+fn read_by_load<T: Ordered>(
+  line: Line,
+  loaded_word: Str,
+  empty_word: Str,
+  read_figure: fn(Line, Str) -> T fails Mistake,
+) -> ByLoad<T> {
+  (loaded, empty) = (read_figure(line, loaded_word), read_figure(line, empty_word))
+  if loaded < empty {
+    fail line.mistake(
+      "`loaded {loaded_word}` is below `empty {empty_word}`; are they the wrong way round?"
+    )
+  }
 
-fn read_power(line: Line, loaded: Str, empty: Str) -> Power {
-  watts = (read_watts(line, loaded), read_watts(line, empty))
-  if watts.0 < watts.1 { fail swapped(line, loaded, empty) }
-  Power { loaded: watts.0, empty: watts.1 }
-}
-
-fn swapped(line: Line, loaded: Str, empty: Str) -> Mistake {
-  line.mistake("`loaded {loaded}` is below `empty {empty}`; are they the wrong way round?")
+  ByLoad { loaded, empty }
 }
 
 fn set_once<T>(edit slot: T?, take value: T, line: Line) {
@@ -64,11 +60,11 @@ pub fn read_aircraft(source: Source) -> Aircraft {
       ["launch", amount, "Wh"] => set_once(edit launch, read_energy(line, amount), line)
       ["landing", amount, "Wh"] => set_once(edit landing, read_energy(line, amount), line)
       ["climb", "loaded", loaded, "empty", empty, "Wh/m"] =>
-        set_once(edit climb, read_climb(line, loaded, empty), line)
+        set_once(edit climb, read_by_load(line, loaded, empty, read_energy), line)
       ["speed", word, "m/s", "loaded", loaded, "empty", empty, "W"] => {
         airspeed = line.airspeed(word)
         if power.has(airspeed) { fail line.mistake("speed {airspeed} was already given") }
-        power[airspeed] = read_power(line, loaded, empty)
+        power[airspeed] = read_by_load(line, loaded, empty, read_watts)
       }
       ["default", "speed", word] => set_once(edit speed, line.airspeed(word), line)
       ["default", "lights", word] => set_once(edit lights, line.lights(word), line)

@@ -1,7 +1,7 @@
 // Words a plan, or its refusal, for the person who reviews it.
 import printf
 import unicode { Align }
-import ./aircraft { Aircraft, watt_hour }
+import ./aircraft { Aircraft, watt_hour, watt_hours_text }
 import ./expand { Expansion, Problem, max_nesting, max_size }
 import ./plan { Conditions, Fallback, Plan, Reason, Refusal, Row }
 import ./route { Entry, Position, entry_number }
@@ -30,13 +30,7 @@ fn shortfall(reserve: Int, aircraft: Aircraft) -> Tenths {
 }
 
 fn shortfall_text(reserve: Int, aircraft: Aircraft) -> Text {
-  "{shortfall(reserve, aircraft)} Wh short of the {required_text(aircraft)} Wh reserve"
-}
-
-type Thousandths = Decimal(3)
-
-fn required_text(aircraft: Aircraft) -> Text {
-  Thousandths.units(aircraft.reserve / (watt_hour / 1000)).text().without_trailing_zeros()
+  "{shortfall(reserve, aircraft)} Wh short of the {watt_hours_text(aircraft.reserve)} Wh reserve"
 }
 
 fn time_text(milliseconds: Int) -> Text {
@@ -168,7 +162,7 @@ pub fn plan_text(name: Str, day: Conditions, expansion: Expansion, plan: Plan) -
   var summary: List<Text> = [
     "Mission {name}, {wind_text(day.wind)}",
     "Entries: {1 + plan.rows.size} of {day.aircraft.max_entries} ({removed} removed)",
-    "Required reserve: {required_text(day.aircraft)} Wh",
+    "Required reserve: {watt_hours_text(day.aircraft.reserve)} Wh",
   ]
 
   if not day.zones.is_empty() { summary.push("Zones avoided: {day.zones.size}") }
