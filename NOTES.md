@@ -41,5 +41,6 @@ These are the rules that neither SPEC.md nor README.md gives.
 - A mistake in a zone's outline is reported at its `zone` line, with the corner at fault if there is one.
 - A zone may have the same name as a place or a part.
 - Only a file's first byte-order mark is skipped. A second is a mistake, like any other invisible character.
+- A name may hold the private-use characters U+10FE80 to U+10FEFF, but the summary prints each as U+FFFD.
 - A file's lines end with LF or CR LF. Any other line break within a line, such as a lone CR, is a mistake, even in a comment, since editors disagree on whether it begins a new line. A CR or a form feed at either end of a line is skipped like a space, so it's in no word, and a comment may follow it.
 - Numbers outside these ranges are mistakes: coordinates within 10,000 km of the grid's origin, altitudes within 20 km of sea level, airspeeds of 1 to 200 m/s, winds up to 200 m/s, energies up to 100,000 Wh, and powers of 1 W to 1 MW.

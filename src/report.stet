@@ -168,6 +168,9 @@ pub fn plan_text(name: Str, day: Conditions, expansion: Expansion, plan: Plan) -
   if not day.zones.is_empty() { summary.push("Zones avoided: {day.zones.size}") }
   for choice in expansion.choices { summary.push("Chosen for {choice}") }
   list = unicode.format_table(list_cells(plan), alignments)
+
+  // No word can hold a control character. But a name can hold one of U+10FE80 to U+10FEFF, which
+  // Stet uses for bytes that aren't UTF-8, and this replaces those too.
   summary.map(line => printf.replace_control_chars(line)).join("\n") + "\n\n" + list
 }
 

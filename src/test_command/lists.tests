@@ -2,7 +2,7 @@
 import server/scenarios
 import /src/test_support/command { file, listed, refused, run }
 import /src/test_support/samples {
-  example_aircraft, example_mission, example_network, sample_aircraft_file, to_strip,
+  example_aircraft, example_mission, example_network, hop, sample_aircraft_file, to_strip,
 }
 
 const example_list: [u8] = embed "../../examples/nyanza.list"
@@ -54,4 +54,10 @@ test "the example in the README" with scenarios {
   expect run(example_aircraft, "090/6.5", files) == listed(example_list.utf8_lossy())
   expect run(example_aircraft, "0/13", files)
     == refused("approach low_pass has no choice for a wind from 000 at 13.0 m/s")
+}
+
+test "the summary replaces a character that's allowed in a name, but is unsafe to print"
+    with scenarios {
+  mission = hop.replace("mission m", "mission m{each("\u{10fe80}", "\u{10feff}")}")
+  expect run(example_aircraft, "0/0", [file("m", mission)]).stdout.starts_with("Mission m\u{fffd},")
 }
