@@ -67,7 +67,6 @@ fn Reader.read_file(edit self, lines: [Line]) {
   var at = 0
   while at < lines.size {
     line = lines[at]
-    at += 1
     match line.words {
       ["point", name, east, north, altitude] =>
         @add_place(line, name, read_position(line, east, north, altitude))
@@ -75,42 +74,48 @@ fn Reader.read_file(edit self, lines: [Line]) {
         @add_place(line, name, read_position(line, east, north, altitude))
         @site_names.add(name)
       }
-      ["corridor", name] => {
-        corridor = read_part(
-          line,
-          take_body(line, lines, edit at),
-          (header, body) => @read_corridor(header, body),
-        )
-        add_named(edit @library.corridors, line, name, corridor)
-      }
-      ["pattern", name] => {
-        pattern = read_part(line, take_body(line, lines, edit at), read_pattern)
-        add_named(edit @library.patterns, line, name, pattern)
-      }
-      ["approach", name] => {
-        approach = read_part(line, take_body(line, lines, edit at), read_approach)
-        add_named(edit @library.approaches, line, name, approach)
-      }
-      ["zone", name] | ["zone", name, "below" | "above", _] => {
-        zone = read_zone(line, name, take_body(line, lines, edit at))
-        add_named(edit @zones, line, name, zone)
-      }
-      ["mission", name] => {
+      ["corridor", name] => @library.corridors[name] = read_part(
+        take_block(lines, edit at),
+        @library.corridors,
+        (header, body) => @read_corridor(header, body),
+      )
+      ["pattern", name] => @library.patterns[name] =
+        read_part(take_block(lines, edit at), @library.patterns, read_pattern)
+      ["approach", name] => @library.approaches[name] =
+        read_part(take_block(lines, edit at), @library.approaches, read_approach)
+      ["zone", _] => @add_zone(take_block(lines, edit at), :all)
+      ["zone", _, "below", top] =>
+        @add_zone(take_block(lines, edit at), :below(read_altitude(line, top)))
+      ["zone", _, "above", bottom] =>
+        @add_zone(take_block(lines, edit at), :above(read_altitude(line, bottom)))
+      ["mission", _] => {
         if @mission is not none { fail line.mistake("there can be only one mission") }
-        @mission = @read_mission(line, name, take_body(line, lines, edit at))
+        @mission = @read_mission(take_block(lines, edit at))
       }
       else => fail line.unexpected(top_forms)
     }
+
+    at += 1
   }
 }
 
-// Returns the lines from `at` up to the next `end`, and moves `at` past that.
-fn take_body(header: Line, lines: [Line], edit at: Int) -> List<Line> {
-  size = lines[at..].find_where(line => line.words is ["end"])
-    else fail header.mistake("this has no `end`")
-  body = copy lines[at..at + size]
+// A definition that runs from a line such as `corridor NAME` to an `end`. `body` is what's between.
+data Block { header: read Line, name: Str, body: [Line] }
+
+// Returns the block that begins at `at`, and moves `at` on to its `end`.
+fn take_block(lines: [Line], edit at: Int) -> Block {
+  header = lines[at]
+  rest = lines[at + 1..]
+  size =
+    rest.find_where(line => line.words is ["end"]) else fail header.mistake("this has no `end`")
   at += size + 1
-  body
+  Block { header, name: header.words[1], body: rest[..size] }
+}
+
+fn Block.check_name_is_new<T>(self, defined: Map<Text, T>) {
+  if defined.has(@name) {
+    fail @header.mistake("the {@header.words[0]} `{@name}` is already defined")
+  }
 }
 
 fn read_position(line: Line, east: Str, north: Str, altitude: Str) -> Position {
@@ -147,15 +152,14 @@ fn Reader.site(self, line: Line, name: Str) -> Place {
   place
 }
 
-fn read_zone(header: Line, name: Str, body: [Line]) -> Zone {
-  heights: Heights = match header.words {
-    [_, _, "below", top] => :below(read_altitude(header, top))
-    [_, _, "above", bottom] => :above(read_altitude(header, bottom))
-    else => :all
+fn Reader.add_zone(edit self, block: Block, heights: Heights) {
+  outline = block.body.map(line => read_corner(line))
+  zone = Zone(block.name, heights, outline) catch flaw {
+    fail block.header.mistake(flaw_text(flaw))
   }
 
-  outline = body.map(line => read_corner(line))
-  Zone(name, heights, outline) catch flaw { fail header.mistake(flaw_text(flaw)) }
+  block.check_name_is_new(@zones)
+  @zones[block.name] = zone
 }
 
 fn read_corner(line: Line) -> Corner {
@@ -176,18 +180,27 @@ fn flaw_text(flaw: Flaw) -> Text {
 
 fn corner_text(corner: Corner) -> Text { "`corner {corner.east} {corner.north}`" }
 
+// `defined` has the earlier parts of the same kind.
+fn read_part<S>(
+  block: Block,
+  defined: Map<Text, Part<S>>,
+  read_steps: fn(Line, [Line]) -> List<S> fails Mistake,
+) -> Part<S> {
+  choices = read_choices(block.header, block.body, read_steps)
+  block.check_name_is_new(defined)
+  Part { choices }
+}
+
 fn is_heading(line: Line) -> Bool { line.words[0] is "when" | "otherwise" }
 
 // A part is either plain steps, or choices that each begin with a heading.
-fn read_part<S>(
+fn read_choices<S>(
   header: Line,
   body: [Line],
   read_steps: fn(Line, [Line]) -> List<S> fails Mistake,
-) -> Part<S> {
+) -> List<Choice<S>> {
   if not body.any(is_heading) {
-    return Part {
-      choices: [Choice { heading: none, winds: WindRange {}, steps: read_steps(header, body) }],
-    }
+    return [Choice { heading: none, winds: WindRange {}, steps: read_steps(header, body) }]
   }
 
   if not is_heading(body[0]) {
@@ -211,7 +224,7 @@ fn read_part<S>(
     at += 1 + size
   }
 
-  Part { choices }
+  choices
 }
 
 fn read_winds(line: Line) -> WindRange {
@@ -237,14 +250,6 @@ fn read_sector(line: Line, first: Str, last: Str) -> WindRange {
 fn read_wind_speed(line: Line, word: Str) -> WindSpeed {
   if Tenths.read(word) is some(number) and WindSpeed.of(number) is some(speed) { return speed }
   fail line.mistake("a wind speed has to be from 0 to 200, with at most 1 decimal, not `{word}`")
-}
-
-fn add_named<T>(edit defined: Map<Text, T>, header: Line, name: Str, take value: T) {
-  if defined.has(name) {
-    fail header.mistake("the {header.words[0]} `{name}` is already defined")
-  }
-
-  defined[name] = value
 }
 
 fn defined_name<S>(parts: Map<Text, Part<S>>, line: Line, kind: Str, name: Str) -> Text {
@@ -289,9 +294,10 @@ fn read_approach(header: Line, body: [Line]) -> List<LocalStep> {
   steps
 }
 
-fn Reader.read_mission(self, header: Line, name: Str, body: [Line]) -> Mission {
+fn Reader.read_mission(self, block: Block) -> Mission {
+  body = block.body
   if body.size < 2 {
-    fail header.mistake("a mission needs a `launch` and a `land`")
+    fail block.header.mistake("a mission needs a `launch` and a `land`")
   }
 
   (first, last) = (body[0], body[body.size - 1])
@@ -299,7 +305,7 @@ fn Reader.read_mission(self, header: Line, name: Str, body: [Line]) -> Mission {
     first.words else fail first.mistake("a mission begins with `launch SITE parcels COUNT`")
   ["land", landing] = last.words else fail last.mistake("a mission ends with `land SITE`")
   mission = Mission {
-    name,
+    name: block.name,
     launch: @site(first, launch),
     parcels: first.count(parcels, "`parcels`", 0),
     steps: body[1..body.size - 1].map(line => @read_mission_step(line)),
@@ -331,16 +337,23 @@ fn Reader.read_mission_step(self, line: Line) -> Step {
 fn Reader.read_corridor_step(self, line: Line, forms: [Text]) -> Step {
   match line.words {
     ["fly", place] => :fly(@place(line, place))
-    ["follow", name] | ["follow", name, "reversed"] =>
-      :follow(defined_name(@library.corridors, line, "corridor", name), line.words.size == 3)
+    ["follow", name] => :follow(@corridor_name(line, name), is_reversed: false)
+    ["follow", name, "reversed"] => :follow(@corridor_name(line, name), is_reversed: true)
     else => :set(read_change(line, forms))
   }
 }
 
+fn Reader.corridor_name(self, line: Line, name: Str) -> Text {
+  defined_name(@library.corridors, line, "corridor", name)
+}
+
 fn read_local_step(line: Line, forms: [Text]) -> LocalStep {
   ["offset", east, north, up] = line.words else return :set(read_change(line, forms))
-  shift = read_position(line, east, north, up)
-  :offset(Offset { east: shift.east, north: shift.north, up: shift.altitude })
+  :offset(Offset {
+    east: read_coordinate(line, east, "east"),
+    north: read_coordinate(line, north, "north"),
+    up: read_altitude(line, up),
+  })
 }
 
 // Any block can change a setting. `forms` are the other lines that this one could have been.
