@@ -1,8 +1,9 @@
 // The characters that a file may not have, since a person couldn't see them for what they are.
 import unicode
 
-// Returns what's wrong with the characters of a line. `words` are those before its comment.
-pub fn character_problem(line: Str, words: [Text]) -> Text? {
+// Returns what's wrong with the characters of a line. `words` are those before its comment. It's
+// inline so that most lines, which have no suspect, cost no call.
+pub inline fn character_problem(line: Str, words: [Text]) -> Text? {
   if not has_suspect(line) { return none }
 
   if line.trim().chars.first_where(is_unusual_break) is some(char) {

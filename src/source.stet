@@ -28,8 +28,8 @@ pub fn Source.lines(self) -> List<Line> {
   lines
 }
 
-// Splits a line into the words before its comment.
-fn read_line(take location: Text, text: Str) -> Line {
+// Splits a line into the words before its comment. It's inline because it runs for every line.
+inline fn read_line(take location: Text, text: Str) -> Line {
   (code, comment) = text.cut('#')
   line = Line { location, words: code.words().map(word => "{word}") }
   if character_problem(text, line.words) is some(problem) { fail line.mistake(problem) }
