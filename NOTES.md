@@ -15,7 +15,6 @@
 These are the rules that neither SPEC.md nor README.md gives.
 
 ### The flight
-- The launch, each point, each setting change, each drop and the landing take one entry. A fallback takes none, and is given by name alone.
 - A diversion is flown at the leg's speed and with the leg's load.
 - The wind's direction is measured from the north of the map grid, which is one grid for all positions, such as a UTM zone.
 - The aircraft launches with the default settings in its file, so the list doesn't repeat those.

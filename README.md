@@ -1,48 +1,80 @@
 # waypoints
 
-Compiles a drone delivery mission into the aircraft's short numbered list. It expands corridors, holding patterns and drop approaches for the day's wind, removes redundant entries, and gives every leg a fallback landing site. A mission that can't keep its reserve, keep out of the zones or fit the list is refused.
+This command is for people who plan drone deliveries. They write a mission from reusable corridors, holding patterns and drop approaches, but the aircraft accepts only a short numbered list of points and setting changes. `waypoints` makes that list for the day's wind. It removes redundant entries, gives every leg a fallback landing site, and predicts the energy that's left at each point. It refuses a mission that can't keep its reserve, keep out of hills and closed airspace, or fit the list.
+
+Before you fly by a list, read [what a planner has to allow for](#what-a-planner-has-to-allow-for) and [what's proved](#whats-proved-and-whats-tested).
+
+## A first mission
+This mission, [examples/clinic.txt](examples/clinic.txt), flies up a valley, drops a parcel at a clinic and comes home.
+
+    # Positions are metres east and north of the base, and above sea level.
+    site base       0      0  1800
+    site field   1000  12000  1750
+    point gate      0   2000  1900
+    point river     0   6000  1900
+    point bend      0  10000  1900
+    point clinic 2000  14000  1780
+
+    corridor valley
+      fly gate
+      fly river
+      fly bend
+    end
+
+    approach low_pass
+      speed 20
+      offset 0 0 30
+      drop
+    end
+
+    mission clinic_run
+      launch base parcels 1
+      follow valley
+      deliver low_pass at clinic
+      follow valley reversed
+      land base
+    end
+
+Build the command, and give it [the aircraft's file](#the-aircrafts-file), the wind and the mission. The wind is where it comes from, in degrees, and its speed in m/s.
 
     stet build -o tmp/waypoints
-    tmp/waypoints --aircraft examples/aircraft.txt --wind 090/6.5 examples/network.txt examples/nyanza.txt
+    tmp/waypoints --aircraft examples/aircraft.txt --wind 090/6.5 examples/clinic.txt
 
-The wind is where it comes from, in degrees, and its speed in m/s. The list goes to standard output. This one, which is whole in [examples/nyanza.list](examples/nyanza.list), begins:
+It writes this list to standard output:
 
-    Mission nyanza_blood, wind from 090 at 6.5 m/s
-    Entries: 25 of 30 (3 removed)
+    Mission clinic_run, wind from 090 at 6.5 m/s
+    Entries: 11 of 30 (2 removed)
     Required reserve: 150 Wh
-    Zones avoided: 1
-    Chosen for approach low_pass: when wind from 0 to 180 up to 12
 
-     #  Entry                        East   North   Alt   Time  Reserve  Fallback       Reserve there
-     1  launch muhanga                  0       0  1800   0:00    888.0
-     2  fly south_gate               1000   -2000  1950   1:32    860.8  muhanga                841.7
-     3  fly ruhango                  3000  -14000  1950   9:16    791.1  ruhango_field          766.5
-     4  lights on
-     5  fly ridge                    1500  -24000  2050  15:15    728.3  ruhango_field          678.9
-     6  lights off
+     #  Entry                  East  North   Alt   Time  Reserve  Fallback  Reserve there
+     1  launch base               0      0  1800   0:00    888.0
+     2  fly gate                  0   2000  1900   1:14    867.9  base              848.9
+     3  fly bend                  0  10000  1900   6:08    823.9  field             802.2
+     4  speed 20
+     5  fly clinic/low_pass/1  2000  14000  1810  10:43    791.0  field             770.8
+     6  drop                   2000  14000  1810  10:43    791.0
+     7  speed 28
+     8  fly bend                  0  10000  1900  13:11    763.3  field             742.6
+     9  fly gate                  0   2000  1900  18:05    722.5  base              704.3
+    10  fly base                  0      0  1800  19:18    712.3  base              704.3
+    11  land                      0      0  1800  19:18    704.3
 
-*Reserve* is the Wh left after the entry. *Reserve there* is the least that would be left after landing at the fallback, wherever on the leg to that point the aircraft turned away. Both are rounded down. Unless the mission [names one](#naming-a-fallback), the fallback is the [clear](#zones) site that leaves the most from the end of the leg, and of equals the first defined. *Time* is minutes and seconds in the air.
+The point `river` was removed on the way out and on the way back, since it's on the straight line from `gate` to `bend`.
+
+- The launch, each point, each setting change, each drop and the landing take one entry. A fallback takes none, and is given by name alone.
+- *Time* is minutes and seconds in the air.
+- *Reserve* is the Wh left after the entry, rounded down.
+- *Fallback* is the site to land at if the aircraft has to give up on the leg to that point. Unless the mission [names one](#naming-a-fallback), it's the [clear](#zones) site that leaves the most from the end of the leg, and of equals the first defined.
+- *Reserve there* is the least that would be left after landing at the fallback, wherever on the leg the aircraft turned away. It's rounded down too.
 
 The exit code is 0 for a list, 1 for a refused mission, 2 for a mistake in the input, and 3 if the list couldn't be written. Giving `--wind` or `--aircraft` more than once is a mistake, even with the same value.
 
-## Rules for every file
-The aircraft's file and the mission files are lines of words, with spaces or tabs between them. A mistake in one is reported with its file and line, and no list is written.
+## Writing a mission
+A mission can be spread over several files, which are read in order. So a shared [network](examples/network.txt) can come before the day's [mission](examples/nyanza.txt), as in this larger example, which gives [this list](examples/nyanza.list):
 
-- A comment begins with a `#` at the start of a line, or after a space or tab. Outside a comment, a `#` that's joined to the word before it is a mistake, so `route#1` isn't a name.
-- A file whose very last character is a digit, outside a comment, is a mistake, since it may be cut short. If it's whole, ending the line mends it. Other files need no last line ending, such as one that stops at `end`.
-- Outside comments, a word is a mistake if it holds a control character, any Unicode space, or a character that Unicode calls default ignorable. The message gives its code, such as U+200E. A byte-order mark at a file's start is skipped, and names such as `hôpital` work.
+    tmp/waypoints --aircraft examples/aircraft.txt --wind 090/6.5 examples/network.txt examples/nyanza.txt
 
-These rules, and the one about `loaded` figures below, have limits. They don't catch a wrong figure that's still plausible, a file that's cut between lines, or visible letters that look alike, such as a Latin and a Cyrillic `a`.
-
-## The aircraft's file
-[examples/aircraft.txt](examples/aircraft.txt) shows every line, and all are required. A leg costs its time in the wind at the table's power for its airspeed, plus the metres that it climbs. Descending gives nothing back. The `loaded` figures apply while any parcel is on board. A mission is refused if the speed on a leg, at a drop or at the landing has no row, or isn't faster than the wind.
-
-A `speed` row or `climb` line whose `loaded` figure is below its `empty` one is a mistake, even if the mission doesn't use it. Equal figures are fine.
-
-Each time is rounded up to a millisecond. Unless the wind is calm, or from due north, east, south or west, its east and north parts are rounded to the nearest 0.01 mm/s, and that much airspeed is kept back to make up for it.
-
-## Mission files
-The files are read in order, so a shared [network](examples/network.txt) can come before the day's [mission](examples/nyanza.txt). A name is one word, and has to be defined before it's used. Positions are whole metres on a map grid, and altitudes are above sea level.
+The files hold the definitions below, and the definitions hold steps. A name is one word, and has to be defined before it's used. Positions are whole metres on a map grid, and altitudes are above sea level.
 
 | Definition | Meaning |
 |-|-|
@@ -64,7 +96,10 @@ The files are read in order, so a shared [network](examples/network.txt) can com
 | `offset EAST NORTH UP` | Fly to a point that's measured from the `at` place |
 | `speed SPEED`, `lights on`, `lights off` | Change a setting, in any block. The change lasts to the end of that block or lap |
 
-A corridor, a pattern or an approach can be split into choices by these lines. The first that suits the wind is flown, and if none does, the mission is refused. Sectors run clockwise, and every limit is included.
+The settings before a corridor's first point apply to the leg that joins it, at whichever end. In a reversed corridor, that's the leg to its last point.
+
+### Choosing by the wind
+A corridor, a pattern or an approach can be split into choices by lines such as these. The first that suits the wind is flown, and if none does, the mission is refused. Sectors run clockwise, and every limit is included.
 
     when wind up to 2
     when wind from 315 to 45
@@ -73,9 +108,9 @@ A corridor, a pattern or an approach can be split into choices by these lines. T
 
 A calm's direction still picks a choice. So `when wind from 0 to 180` suits `090/0`, and not `270/0`.
 
-The settings before a corridor's first point apply to the leg that joins it, at whichever end. In a reversed corridor, that's the leg to its last point.
+### Naming a fallback
+A mission can choose the fallback for some of its legs, as this one begins by doing:
 
-## Naming a fallback
     mission nyanza_blood
       launch muhanga parcels 1
       fallback to muhanga    # come home from anywhere in the valley
@@ -94,7 +129,9 @@ A point in the middle of a straight leg stays, and takes an entry, where the cho
 
 These lines belong in a mission, between its `launch` and its `land`. One anywhere else is a mistake, and so is a name that isn't a site defined earlier.
 
-## Zones
+### Zones
+A zone is a hill or closed airspace that the aircraft has to keep out of.
+
     zone ridge below 2000
       corner -4000 -24300
       corner 7000 -24300
@@ -109,6 +146,36 @@ The corners go round a convex outline, in either direction. Fewer than three cor
 A mission is refused if it launches in a zone, or if any part of a leg enters one. A site is *clear* for a leg if the straight diversion to it from every point of the leg enters no zone. Only a clear site can be a fallback, and it still needs the required reserve.
 
 A leg over a ridge may have no clear site. Put a point on the crest, so that each side gets its own fallback. Between two automatic stretches, a point in the middle of a straight leg stays, and takes an entry, if the best clear site for the stretch from it to the next point isn't clear for the leg that removing it would make. Points are judged in flying order. One that stays isn't judged again when a later one is removed, so a list may be longer than it needs to be.
+
+## The aircraft's file
+This file gives the size of the aircraft's list and its energy table. The example, [examples/aircraft.txt](examples/aircraft.txt), shows every line, and all are required.
+
+    # A made-up aircraft. Don't fly by these numbers.
+    entries 30                             # the most that its list holds
+    battery 900 Wh                         # the charge before launch
+    reserve 150 Wh                         # what has to be left after any landing
+    launch 12 Wh
+    landing 8 Wh
+    climb loaded 0.09 empty 0.08 Wh/m      # on top of level flight
+    speed 20 m/s loaded 430 empty 390 W    # one row for each airspeed
+    speed 28 m/s loaded 540 empty 500 W
+    default speed 28                       # the settings at launch
+    default lights off
+
+A leg costs its time in the wind at the table's power for its airspeed, plus the metres that it climbs. Descending gives nothing back. The `loaded` figures apply while any parcel is on board. A mission is refused if the speed on a leg, at a drop or at the landing has no row, or isn't faster than the wind.
+
+A `speed` row or `climb` line whose `loaded` figure is below its `empty` one is a mistake, even if the mission doesn't use it. Equal figures are fine.
+
+Each time is rounded up to a millisecond. Unless the wind is calm, or from due north, east, south or west, its east and north parts are rounded to the nearest 0.01 mm/s, and that much airspeed is kept back to make up for it.
+
+## Rules for every file
+The aircraft's file and the mission files are lines of words, with spaces or tabs between them. A mistake in one is reported with its file and line, and no list is written.
+
+- A comment begins with a `#` at the start of a line, or after a space or tab. Outside a comment, a `#` that's joined to the word before it is a mistake, so `route#1` isn't a name.
+- A file whose very last character is a digit, outside a comment, is a mistake, since it may be cut short. If it's whole, ending the line mends it. Other files need no last line ending, such as one that stops at `end`.
+- Outside comments, a word is a mistake if it holds a control character, any Unicode space, or a character that Unicode calls default ignorable. The message gives its code, such as U+200E. A byte-order mark at a file's start is skipped, and names such as `hôpital` work.
+
+These rules, and the one about `loaded` figures above, have limits. They don't catch a wrong figure that's still plausible, a file that's cut between lines, or visible letters that look alike, such as a Latin and a Cyrillic `a`.
 
 ## What a planner has to allow for
 An accepted mission is only as safe as these assumptions. The figures are for the example's aircraft.

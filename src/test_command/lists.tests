@@ -5,7 +5,15 @@ import /src/test_support/samples {
   example_aircraft, example_mission, example_network, hop, sample_aircraft_file, to_strip,
 }
 
+const readme: [u8] = embed "../../README.md"
+const first_mission: [u8] = embed "../../examples/clinic.txt"
 const example_list: [u8] = embed "../../examples/nyanza.list"
+
+// Whether one of README.md's indented blocks is just this text.
+fn is_shown_in_readme(text: [u8]) -> Bool {
+  block = text.utf8_lossy().lines().map(line => if line.is_empty() { "" } else { "    {line}" })
+  not block.is_empty() and readme.contains("\n\n{block.join("\n")}\n\n")
+}
 
 test "writes the shortened list, with its reserves and fallbacks" with scenarios {
   expected = """
@@ -49,7 +57,13 @@ test "a corridor puts back the aircraft's own defaults" with scenarios {
   expect run(aircraft, "0/0", to_strip("follow dark; fly ridge")) == listed(expected)
 }
 
-test "the example in the README" with scenarios {
+test "the README's first mission gives the list that it shows" with scenarios {
+  outcome = run(example_aircraft, "090/6.5", [file("m", first_mission)])
+  expect outcome.exit_code == 0 and is_shown_in_readme(outcome.stdout)
+  expect is_shown_in_readme(first_mission) and is_shown_in_readme(example_aircraft)
+}
+
+test "the README's larger example" with scenarios {
   files = [file("network", example_network), file("m", example_mission)]
   expect run(example_aircraft, "090/6.5", files) == listed(example_list.utf8_lossy())
   expect run(example_aircraft, "0/13", files)
