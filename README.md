@@ -187,54 +187,95 @@ An accepted mission is only as safe as these assumptions. The figures are for th
 - **The wind is exactly as given,** everywhere and at every height, with no gusts. Only the required reserve covers a wrong forecast. Flying 115 km empty into 7 m/s takes 35 Wh more than is listed for 6 m/s.
 
 ## What's proved, and what's tested
-The tool reads the files, *expands* the mission into single points and setting changes, *shortens* that list, and *plans* each entry's reserve and fallback. The proofs are mostly about the last two steps. They hold for any input, but start from what was read and expanded, which is mostly just tested. They also make the [assumptions above](#what-a-planner-has-to-allow-for).
+The tool works in four steps. It *reads* the files, *expands* the mission into single points and setting changes, *shortens* that list, and *plans* each entry's reserve and fallback.
 
-These are proved of every accepted list:
+In short, shortening and planning are mostly proved, and reading and expanding are mostly just tested. The proofs hold for any input, but they start from what was read and expanded, and they make the [assumptions above](#what-a-planner-has-to-allow-for). Each part below says what's proved of one subject, and then what's only tested.
 
-- It has the expanded mission's path, drops and landing, in order and with the same settings for each. Every part of the path keeps its named fallback, or stays automatic.
-- It fits the aircraft, and is no longer than it was before shortening.
-- The speed on every leg, at every drop and at the landing has a row in the energy table, and is faster than the wind.
-- Each leg and diversion is costed for the time that its distance over the ground takes in the wind, rounded up [as above](#the-aircrafts-file). A climb adds energy, but no time.
-- Each reserve is just what the energy table gives for those times and climbs, and none is below the required reserve.
-- Every leg has a site as its fallback. From any point of the leg, the aircraft can fly straight there and land with at least the *Reserve there*, which is never below the required reserve.
-- If a leg has a named site, that's its fallback. Otherwise no clear site leaves more from the end of the leg.
-- The launch is in no zone. Nor is any point of a leg, or of the straight diversion from any point of a leg to its fallback.
+### The path and the settings
+It's proved that an accepted list:
 
-These are proved of refusals, once a mission has been expanded:
+- has the expanded mission's path, drops and landing, in order and with the same settings for each;
+- fits the aircraft, and is no longer than it was before shortening;
+- has a speed on every leg, at every drop and at the landing that has a row in the energy table, and is faster than the wind.
 
-- It's refused only if its shortened list would break one of those rules, whichever fallbacks were chosen. A leg with a named site has just that choice.
-- Shortening never causes a refusal. A mission that's safe unshortened can be refused only for its length. Here alone, a flight to where the aircraft already is counts as a leg, and needs a fallback for the mission to be called safe.
+It's only tested that no redundant entry is left, and which points stay for a fallback's sake where the choice doesn't change.
 
-It's proved that the tool never misses a zone, but only tested that it never finds one in the way when it isn't. Such a false alarm could pass over the best fallback or refuse a safe mission, despite the rules above.
+### Energy
+It's proved that:
 
-These are proved of the command:
+- each leg and diversion of an accepted list is costed for the time that its distance over the ground takes in the wind, rounded up [as above](#the-aircrafts-file), and a climb adds energy but no time;
+- each reserve is just what the energy table gives for those times and climbs, and none is below the required reserve;
+- no energy table that the tool can hold makes a flight cheaper loaded than empty, for the same time and climb.
 
-- It reads the files that were named, in order. What it reads from them and from `--wind` reaches the expansion and the planning unchanged.
-- The expanded mission has the launch and the parcels that were read, and ends by flying to its landing site and landing.
-- The printed list has a row for each planned entry, in order. Each row after the launch has that entry's number and words, and its position and fallback if it has them. Every reserve is the planned one, rounded down to a tenth of a Wh.
-- The output ends with that list. It's written at most once, and only for an accepted mission.
-- Given a valid command line that doesn't ask for help, the exit code is 0 just when the list was written. A refused mission gives 1.
+It's only tested that the wind is turned into the east and north parts that the proofs use, with no more error than the airspeed that's kept back. That test tries every wind that can be given. The proofs also need those parts to come to at most 0.01 mm/s more than the wind's speed, which is checked on every run.
 
-It's also proved that no energy table that the tool can hold makes a flight cheaper loaded than empty, for the same time and climb.
+### Fallbacks
+It's proved that in an accepted list:
+
+- every leg has a site as its fallback;
+- from any point of the leg, the aircraft can fly straight there and land with at least the *Reserve there*, which is never below the required reserve;
+- every part of the expanded mission's path keeps its named fallback, or stays automatic;
+- a leg with a named site has that as its fallback, and for any other leg, no clear site leaves more from its end.
+
+It's only tested that the first of equal fallbacks is chosen, that each leg follows the last `fallback` line above it, and that those lines add no entry and change no point or setting.
+
+### Keeping out of zones
+It's proved that an accepted list's launch is in no zone. Nor is any point of a leg, or of the straight diversion from any point of a leg to its fallback. So the tool never misses a zone.
 
 These are only tested:
 
-- Reading the files and `--wind`: that no site, zone or step is missed, and that every number and unit is read rightly. Also that a repeated option is a mistake.
-- That swapped figures, a joined `#`, a last digit and a hidden character are each reported as a mistake. The last is tried with every Unicode character.
-- That a corridor through or over a closure is refused within seconds among 102,400 zones and 500 sites, wherever the closure is defined (test/closure.sh). It can take longer if hundreds of sites are each cut off by a different zone.
-- That a zone's outline is accepted just when it's convex. The proofs about zones cover all that an outline encloses only if it's convex.
-- The rest of the expansion: corridors, holds, approaches, their settings, and the choices by wind. Adding an offset to a place is proved, but not that they're the right offset and place.
-- That each leg follows the last `fallback` line above it, and that those lines add no entry and change no point or setting.
-- Turning the wind into the east and north parts that the proofs use, with no more error than the airspeed that's kept back. The test tries every wind that can be given.
-- That no redundant entry is left, and which points stay for a fallback's sake where the choice doesn't change.
-- That the first of equal fallbacks is chosen.
-- That a mission with no zones gets the answer that it did before there were any, and the same for `fallback` lines.
-- The *Time* column, the launch's name, the summary, the headings and the layout.
-- What a refusal says. Rounding its shortfall up is proved, but not which shortfall, site or zone is named.
-- That a well-written mission gets as far as being planned, and an accepted one as far as being written. Also exit codes 2 and 3, and that no input crashes the program.
+- The tool never finds a zone in the way when it isn't. Such a false alarm could pass over the best fallback or refuse a safe mission, despite what's proved of those.
+- A zone's outline is accepted just when it's convex. The proofs cover all that an outline encloses only if it's convex.
+- A corridor through or over a closure is refused within seconds among 102,400 zones and 500 sites, wherever the closure is defined. It can take longer if hundreds of sites are each cut off by a different zone.
 
-Generated aircraft, winds, zones and missions, which use the whole language, are run through the command. Every word that it prints, but for the count of removed entries, is compared with an independent model's (src/test_models/output_model.tests). A second model flies printed lists in the unrounded wind, and diverts from points along each leg. It never finds less energy than a list promised (src/test_models/energy_model.tests). A third works out in another way whether a zone is entered, and has to agree exactly (src/test_models/zone_model.tests).
+The proofs need a named site that's found clear for two stretches of a straight leg to be found clear for the whole of it. That's checked as the tool runs, and if it ever weren't so, the point between them would stay.
 
-Two things that the proofs use are checked at run time. One is that the wind's parts come to at most 0.01 mm/s more than its speed. The other is that a named site that's found clear for two stretches of a straight leg is found clear for the whole of it. If it ever weren't, the point between them would stay.
+### Refusals
+Once a mission has been expanded, it's proved that:
 
-[NOTES.md](NOTES.md) lists the rules that the tool keeps.
+- it's refused only if its shortened list would break one of the rules proved above, whichever fallbacks were chosen, though a leg with a named site has just that choice;
+- shortening never causes a refusal, so a mission that's safe unshortened can be refused only for its length. Here alone, a flight to where the aircraft already is counts as a leg, and needs a fallback for the mission to be called safe.
+
+What a refusal says is only tested. Rounding its shortfall up is proved, but not which shortfall, site or zone is named.
+
+### Reading and expanding
+It's proved that:
+
+- the command reads the files that were named, in order;
+- what it reads from them and from `--wind` reaches the expansion and the planning unchanged;
+- the expanded mission has the launch and the parcels that were read, and ends by flying to its landing site and landing.
+
+These are only tested:
+
+- In reading the files and `--wind`, no site, zone or step is missed, and every number and unit is read rightly.
+- A repeated option, swapped figures, a joined `#`, a last digit and a hidden character are each reported as a mistake. The last is tried with every Unicode character.
+- Corridors, holds and approaches are expanded rightly, with their settings and their choices by wind. Adding an offset to a place is proved, but not that they're the right offset and place.
+- A well-written mission gets as far as being planned, and no input crashes the program.
+
+### The output and the exit code
+It's proved that:
+
+- the printed list has a row for each planned entry, in order;
+- each row after the launch has that entry's number and words, and its position and fallback if it has them;
+- every printed reserve is the planned one, rounded down to a tenth of a Wh;
+- the output ends with that list, and is written at most once, and only for an accepted mission;
+- given a valid command line that doesn't ask for help, the exit code is 0 just when the list was written, and 1 if the mission was refused.
+
+The *Time* column, the launch's name, the summary, the headings and the layout are only tested. So are exit codes 2 and 3, and that an accepted mission gets as far as being written.
+
+## Working on the program
+`stet prove` checks the proofs, and `stet test --scripts` runs the tests. [NOTES.md](NOTES.md) has the rules that must always hold, and the finer ones that this page leaves out.
+
+The program begins in src/main.stet, which calls each of the four steps. A module's own tests are in the .tests file beside it, and the others are in these places:
+
+- src/test_command/ has the tests of the whole command, by subject. Those of the command line are in src/main.tests.
+- src/test_support/ has the one way to run the command, the sample values and the made-up missions.
+- test/ has the scripts that run the built program, on the largest missions among others.
+- src/test_models/ has four models, which share no code with the program.
+
+The models check the program on generated input:
+
+- output_model.tests makes up aircraft, winds, zones and missions that use the whole language. It works out every word that the command prints, but for the count of removed entries.
+- energy_model.tests flies printed lists in the unrounded wind, and diverts from points along each leg. It never finds less energy than a list promised.
+- zone_model.tests works out in another way whether a zone is entered, and has to agree exactly.
+- expansion_model.tests works out how a mission is flown before it's shortened.
