@@ -109,7 +109,7 @@ A corridor, a pattern or an approach can be split into choices by lines such as 
 A calm's direction still picks a choice. So `when wind from 0 to 180` suits `090/0`, and not `270/0`.
 
 ### Naming a fallback
-A mission can choose the fallback for some of its legs, as this one begins by doing:
+A mission can choose the fallback for some of its legs. This one names a site for its way through the valley:
 
     mission nyanza_blood
       launch muhanga parcels 1
